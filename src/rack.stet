@@ -1,0 +1,109 @@
+// The rack, and the decisions that keep it under its cap. This module knows nothing about screens,
+// files or time.
+
+// The upper end is far beyond any rack. It's only there so that sums can't overflow.
+pub type Watts = Int where 0 <= it <= 1_000_000_000, "has to be from 0 to 1,000,000,000 watts"
+
+pub type Policy { pub readonly cap: Watts, pub readonly step: Watts, pub readonly margin: Watts }
+  claim @step >= 1
+  // With a smaller margin, a release could go over the cap, and be taken back at once.
+  claim @margin >= @step
+
+pub table PolicyError | message: Str {
+  no_step             | "the step has to be at least 1 W"
+  margin_below_step   | "the release margin has to be at least one step, or devices would flap"
+}
+
+pub fn Policy.new(cap: Watts, step: Watts, margin: Watts) -> Policy {
+  if step == 0 { fail PolicyError.no_step }
+  if margin < step { fail PolicyError.margin_below_step }
+  Policy { cap, step, margin }
+}
+
+pub type Device {
+  pub readonly name: Text,
+  pub readonly minimum: Watts,
+  pub readonly maximum: Watts,
+  // What the device is allowed to draw.
+  pub readonly limit: Watts,
+  // What it last reported, which may be more than it's allowed.
+  pub readonly draw: Watts = 0,
+}
+  // No device is ever throttled below its minimum, or allowed more than its maximum.
+  claim @minimum <= @limit <= @maximum
+
+// Returns an unthrottled device, or none if its minimum is above its maximum.
+pub fn Device.new(name: Str, minimum: Watts, maximum: Watts) -> Device? {
+  if minimum > maximum { return none }
+  Device { name, minimum, maximum, limit: maximum }
+}
+
+// Lowering the limit of a device that draws no more than its minimum would save nothing.
+pub fn Device.has_room(self) -> Bool { @limit > @minimum and @draw > @minimum }
+
+pub fn Device.is_throttled(self) -> Bool { @limit < @maximum }
+
+// `devices` is in order of priority, with the highest first.
+pub type Rack { pub readonly policy: Policy, pub readonly devices: List<Device> }
+
+// A device is identified by its position in the order of priority.
+pub type Decision =
+  | hold
+  | throttle(Size)
+  | release(Size)
+  // The rack is over its cap, and no device has anything left to give up.
+  | exhausted
+
+pub fn Rack.new(policy: Policy, take devices: List<Device>) -> Rack { Rack { policy, devices } }
+
+pub fn Rack.total(self) -> Int { @devices.sum(device => device.draw) }
+
+// This is negative when the rack is over its cap.
+pub fn Rack.headroom(self) -> Int { @policy.cap - @total() }
+
+// Takes one reading, which has a draw for each device in order, and makes one decision on it.
+pub fn Rack.arbitrate(edit self, draws: [Watts]) -> Decision {
+  require draws.size == @devices.size
+
+  @record(draws)
+  decision = @decide()
+  @apply(decision)
+  decision
+}
+
+fn Rack.record(edit self, draws: [Watts]) {
+  require draws.size == @devices.size
+
+  for at, draw in draws { @devices[at].draw = draw }
+}
+
+fn Rack.decide(self) -> Decision {
+  headroom = @headroom()
+  if headroom < 0 {
+    lowest = @devices.find_last_where(device => device.has_room()) else return :exhausted
+    return :throttle(lowest)
+  }
+
+  if headroom <= @policy.margin { return :hold }
+  highest = @devices.find_where(device => device.is_throttled()) else return :hold
+  :release(highest)
+}
+
+fn Rack.apply(edit self, decision: Decision) {
+  step = @policy.step
+  match decision {
+    :throttle(at) => @devices[at].step_down(step)
+    :release(at) => @devices[at].step_up(step)
+    :hold | :exhausted => {}
+  }
+}
+
+fn Device.step_down(edit self, step: Watts) { @limit = max(@limit - step, @minimum) }
+fn Device.step_up(edit self, step: Watts) { @limit = min(@limit + step, @maximum) }
+
+// Makes the device at `upper` and the one below it trade priorities.
+pub fn Rack.swap_with_next(edit self, upper: Size) {
+  require upper + 1 < @devices.size
+
+  @devices.swap(upper, upper + 1)
+}
