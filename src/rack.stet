@@ -61,9 +61,58 @@ pub fn Rack.total(self) -> Int { @devices.sum(device => device.draw) }
 // This is negative when the rack is over its cap.
 pub fn Rack.headroom(self) -> Int { @policy.cap - @total() }
 
+spec fn can_give_up(device: Device, draw: Int) -> Bool { min(draw, device.limit) > device.minimum }
+
+spec fn limit_after(device: Device, position: Int, decision: Decision, step: Int) -> Int {
+  match decision {
+    :throttle(at) if at == position => device.limit - min(step, device.limit - device.minimum)
+    :release(at) if at == position => device.limit + min(step, device.maximum - device.limit)
+    else => device.limit
+  }
+}
+
+pub spec fn is_same_device(a: Device, b: Device) -> Bool {
+  a.name == b.name and a.minimum == b.minimum and a.maximum == b.maximum
+}
+
 // Takes one reading, which has a draw for each device in order, and makes one decision on it.
 pub fn Rack.arbitrate(edit self, draws: [Watts]) -> Decision {
   require draws.size == @devices.size
+
+  spec before = old @devices
+  spec spare = (old @policy).cap - draws.sum()
+
+  // Over the cap, the lowest priority that has something to give up is throttled.
+  claim (result is :throttle(_) | :exhausted) == (spare < 0)
+  claim if result is :throttle(at) {
+    at < before.size
+      and can_give_up(before[at], draws[at])
+      and every lower in at + 1..before.size { not can_give_up(before[lower], draws[lower]) }
+  }
+
+  claim if result is :exhausted {
+    every at in 0..before.size { not can_give_up(before[at], draws[at]) }
+  }
+
+  // Power is released only past the margin, and then to the highest priority that lacks any.
+  claim if result is :release(at) {
+    spare > @policy.margin
+      and at < before.size
+      and before[at].limit < before[at].maximum
+      and every higher in 0..at { before[higher].limit == before[higher].maximum }
+  }
+
+  claim if result is :hold and spare > @policy.margin {
+    every device in before { device.limit == device.maximum }
+  }
+
+  // The chosen device moves by one step, or by what's left of its range, and no other moves.
+  claim @policy == old @policy and @devices.size == before.size
+  claim every at in 0..before.size {
+    @devices[at].limit == limit_after(before[at], at, result, @policy.step)
+      and @devices[at].draw == draws[at]
+      and is_same_device(@devices[at], before[at])
+  }
 
   @record(draws)
   decision = @decide()
@@ -104,6 +153,14 @@ fn Device.step_up(edit self, step: Watts) { @limit = min(@limit + step, @maximum
 // Makes the device at `upper` and the one below it trade priorities.
 pub fn Rack.swap_with_next(edit self, upper: Size) {
   require upper + 1 < @devices.size
+
+  // The two keep their limits, and nothing else changes.
+  claim @policy == old @policy and @devices.size == (old @devices).size
+  claim @devices[upper] == (old @devices)[upper + 1]
+    and @devices[upper + 1] == (old @devices)[upper]
+  claim every at in 0..@devices.size {
+    if at != upper and at != upper + 1 { @devices[at] == (old @devices)[at] }
+  }
 
   @devices.swap(upper, upper + 1)
 }
