@@ -1,0 +1,40 @@
+import ./rack { Decision, Device, Policy }
+
+type Small = Int where 0 <= it <= 40
+data Load { minimum: Small, range: Small, demand: Small, later_demand: Small }
+
+// Decides until there's nothing more to do, and returns the last decision. Each decision before
+// that moves a limit by a watt at least, and always the same way.
+fn settle(edit rack: Rack, demands: [Watts]) -> Decision {
+  for _ in 0..=rack.devices.sum(device => device.maximum - device.minimum) {
+    decision = rack.arbitrate(draws_under(rack, demands))
+    if decision is :hold | :exhausted { return decision }
+  }
+
+  panic("it never settled")
+}
+
+test "a steady load ends up under the cap, unless the minimums don't allow it" (
+  loads: List<Load>,
+  cap: u8,
+  step: Small,
+  extra_margin: Small,
+) {
+  devices = loads.map(load => {
+    Device.new("device", load.minimum, load.minimum + load.range) else panic("the range is valid")
+  })
+
+  var rack = Rack.new(Policy.new(cap, step + 1, step + 1 + extra_margin), devices)
+  first: List<Watts> = loads.map(load => load.demand)
+  later: List<Watts> = loads.map(load => load.later_demand)
+  for demands in [first, later] {
+    expect never_flaps_on_steady_load(rack, demands, 10)
+    expect never_flaps_on_steady_reading(rack, demands, 10)
+
+    least = List.filled_by(loads.size, at => min(demands[at], loads[at].minimum)).sum()
+    expect settle(edit rack, demands) == if least <= cap { :hold } else { :exhausted }
+    expect rack.total() <= max(Int(cap), least)
+    expect rack.headroom() <= rack.policy.margin
+      or rack.devices.all(device => device.limit == device.maximum)
+  }
+}
