@@ -9,7 +9,7 @@ pub type Policy { pub readonly cap: Watts, pub readonly step: Watts, pub readonl
   // With a smaller margin, a release could go over the cap, and be taken back at once.
   claim @margin >= @step
 
-pub table PolicyError | message: Str {
+pub table PolicyError | message: LogLine {
   no_step             | "the step has to be at least 1 W"
   margin_below_step   | "the release margin has to be at least one step, or devices would flap"
 }

@@ -1,0 +1,54 @@
+// The JSON file that describes a rack.
+import json { Json }
+import unicode
+import ./rack { Device, Policy, PolicyError, Rack, Watts }
+
+data RackFile is Json { cap: Watts, step: Watts, margin: Watts, devices: List<DeviceEntry> }
+data DeviceEntry is Json { name: Text, minimum: Watts, maximum: Watts }
+
+pub type Problem =
+  | malformed(json.Error)
+  | bad_policy(PolicyError)
+  | no_devices
+  | bad_name(Text)
+  | repeated_name(Text)
+  | minimum_above_maximum(Text)
+
+pub Problem is Shown {
+  fn text(self) -> LogLine {
+    match self {
+      :malformed(reason) => "{reason}"
+      :bad_policy(reason) => reason.message
+      :no_devices => "there are no devices"
+      :bad_name(name) => "the name {name} is empty, has a space at one end or can't be printed"
+      :repeated_name(name) => "two devices are named {name}"
+      :minimum_above_maximum(name) => "the minimum of {name} is above its maximum"
+    }
+  }
+}
+
+// A name has to be told apart from others on the screen, and to fit on a line of a file.
+fn is_valid_name(name: Str) -> Bool {
+  not name.is_empty()
+    and unicode.trim(name) == name
+    and not name.chars.any(char => char is '\t' | '\n' or char.is_unsafe_to_print())
+}
+
+// The devices are listed in order of priority, with the highest first. They start unthrottled.
+pub fn parse(contents: [u8]) -> Rack {
+  file = json.decode_strict<RackFile>(contents) catch e { fail Problem.malformed(e) }
+  policy = Policy.new(file.cap, file.step, file.margin) catch e { fail Problem.bad_policy(e) }
+  if file.devices.is_empty() { fail Problem.no_devices }
+
+  var devices = List<Device>(), names = Set<Text>()
+  for entry in file.devices {
+    if not is_valid_name(entry.name) { fail Problem.bad_name(entry.name) }
+    if names.has(entry.name) { fail Problem.repeated_name(entry.name) }
+    names.add(entry.name)
+    device = Device.new(entry.name, entry.minimum, entry.maximum)
+      else fail Problem.minimum_above_maximum(entry.name)
+    devices.push(device)
+  }
+
+  Rack.new(policy, devices)
+}
