@@ -1,0 +1,27 @@
+import ./rack_file
+
+const example: [u8] = embed "../examples/lab.json"
+
+test "simulated devices obey their limits, and the example is both throttled and released" {
+  var lab = rack_file.parse(example), simulation = Simulation.new(each(0..5))
+  var throttles = 0, releases = 0
+  for _ in 0..rush_length + lull_length {
+    draws = simulation.next_reading(lab)
+    for at, device in lab.devices { expect draws[at] <= device.limit }
+    match lab.arbitrate(draws) {
+      :throttle(_) => throttles += 1
+      :release(_) => releases += 1
+      :hold | :exhausted => {}
+    }
+  }
+
+  expect throttles >= 10 and releases >= 10
+}
+
+test "a job stays with its device when the order changes" {
+  var lab = rack_file.parse(example), simulation = Simulation.new(1)
+  before = simulation.next_reading(lab)
+  lab.swap_with_next(3)
+  after = simulation.next_reading(lab)
+  expect (after[4] - before[3]).abs() <= 10 and (after[3] - before[4]).abs() <= 24
+}
