@@ -42,3 +42,33 @@ pub fn App.select(edit self, position: Size) {
 
   @selected = position
 }
+
+pub type Direction = up | down
+
+// Moves the selected device one place in the order of priority, unless it's at that end already.
+pub fn App.move_selected(edit self, direction: Direction) {
+  // The selection follows the device, so pressing the key again moves the same one.
+  claim @rack.devices[@selected] == (old @rack).devices[old @selected]
+  claim @selected == match direction {
+    :up => max(old @selected - 1, 0)
+    :down => min(old @selected + 1, @rack.devices.size - 1)
+  }
+
+  // It trades places with its neighbor, and no limit changes.
+  claim @rack.policy == (old @rack).policy and @rack.devices.size == (old @rack).devices.size
+  claim @rack.devices[old @selected] == (old @rack).devices[@selected]
+  claim every at in 0..@rack.devices.size {
+    if at != @selected and at != old @selected { @rack.devices[at] == (old @rack).devices[at] }
+  }
+
+  match direction {
+    :up => if @selected > 0 {
+      @rack.swap_with_next(@selected - 1)
+      @selected -= 1
+    }
+    :down => if @selected + 1 < @rack.devices.size {
+      @rack.swap_with_next(@selected)
+      @selected += 1
+    }
+  }
+}

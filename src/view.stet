@@ -9,6 +9,8 @@ const good = Style { color: :green }
 const caution = Style { color: :yellow }
 const alarm = Style { color: :red, bold: true }
 
+const help = "↑↓ select   Shift-↑↓ or ^U ^D change priority   ^Q quit"
+
 // On a screen with fewer rows than this, the table gets the room of the latest changes.
 const rows_for_changes = 20
 
@@ -31,10 +33,23 @@ pub fn show(edit app: App, title: Str) {
     device_table(edit app)
     ui.separator()
     if rows >= rows_for_changes { latest_changes(app.changes) }
-    ui.key_help()
+    ui.label(help, style: muted)
   }))
 
-  if ui.is_pressed(:char('q'), mods: :ctrl, help: "quit") { ui.quit() }
+  ui.intercept_keys(event => handle_key(edit app, event))
+}
+
+// Returns false for a key that's left to the table. Some terminals don't send Shift with an arrow,
+// so Ctrl-U and Ctrl-D do the same.
+fn handle_key(edit app: App, event: tui.Event) -> Bool {
+  match event {
+    :key(:up, :shift) | :key(:char('u'), :ctrl) => app.move_selected(:up)
+    :key(:down, :shift) | :key(:char('d'), :ctrl) => app.move_selected(:down)
+    :key(:char('q'), :ctrl) => ui.quit()
+    else => return false
+  }
+
+  true
 }
 
 fn summary(app: App, title: Str) {

@@ -1,5 +1,10 @@
 // A Session runs the view with no terminal.
-import ./samples { rack_of }
+import ./samples { limits, names, rack_of }
+
+const up = "\x1b[A"
+const down = "\x1b[B"
+const shift_up = "\x1b[1;2A"
+const shift_down = "\x1b[1;2B"
 
 fn lab() -> App { App.new(rack_of(["storage", "gpu1", "gpu7"])) }
 
@@ -52,8 +57,29 @@ test "it says so when throttling can't help" {
 
 test "the arrows move the selection" {
   var app = lab()
-  _ = screen(edit app, "\x1b[B\x1b[B\x1b[B\x1b[A")
+  _ = screen(edit app, "{down}{down}{down}{up}")
   expect app.selected == 1
+}
+
+test "the selected device moves up and down, and stops at each end" {
+  (raise, lower) = each((shift_up, shift_down), ("\x15", "\x04"))
+  var app = lab()
+  _ = screen(edit app, "{down}{down}{raise}")
+  expect names(app.rack) == ["storage", "gpu7", "gpu1"]
+  _ = screen(edit app, raise.repeat(3))
+  expect names(app.rack) == ["gpu7", "storage", "gpu1"] and app.selected == 0
+  _ = screen(edit app, lower.repeat(4))
+  expect names(app.rack) == ["storage", "gpu1", "gpu7"] and app.selected == 2
+}
+
+test "a device that's moved up is spared the next throttle, and is the first to be released" {
+  var app = lab()
+  app.take_reading([400, 400, 400])
+  _ = screen(edit app, "{down}{down}{shift_up}")
+  app.take_reading([400, 350, 400])
+  expect limits(app.rack) == [400, 350, 350]
+  app.take_reading([100, 350, 350])
+  expect names(app.rack)[1] == "gpu7" and limits(app.rack) == [400, 400, 350]
 }
 
 test "a screen of any size can be drawn" (columns: u8, rows: u8, draw: rack.Watts) {
