@@ -1,5 +1,6 @@
 // What the operator is looking at, and what they can do to it. This module knows nothing about the
 // screen.
+import extra/fuzzy
 import ./rack { Decision, Rack, Watts }
 
 pub const changes_kept = 3
@@ -11,6 +12,10 @@ pub type App {
   pub readonly rack: Rack,
   // The position of the selected device.
   pub readonly selected: Size = 0,
+  // The fragment of a name that's being typed.
+  pub readonly query: Text = "",
+  // The positions of the devices that match it, with the best first.
+  pub readonly matches: List<Size> = [],
   // This is none until there's a reading.
   pub readonly decision: Decision? = none,
   // The latest changes, with the newest first.
@@ -38,18 +43,53 @@ pub fn App.take_reading(edit self, draws: [Watts]) {
 }
 
 pub fn App.select(edit self, position: Size) {
+  @jump_to(position)
+  @end_search()
+}
+
+fn App.jump_to(edit self, position: Size) {
   require position < @rack.devices.size
 
   @selected = position
 }
 
+// Jumps to the device that best matches the query. If none does, the selection stays where it is.
+pub fn App.search(edit self, take query: Text) {
+  @matches = if query.is_empty() { [] } else { matching_positions(@rack, query) }
+  @query = query
+  if @matches.first() is some(best) { @jump_to(best) }
+}
+
+fn matching_positions(rack: Rack, query: Str) -> List<Size> {
+  names = rack.devices.map(device => device.name)
+  var positions = fuzzy.query(query).best_match_indexes(names, names.size)
+
+  // A whole name comes first. By score alone, "gpu1" could lose to "gpu-1".
+  positions.sort_by(position => names[position] != query)
+  positions
+}
+
+// Jumps to the next best match, or from the last back to the best.
+pub fn App.next_match(edit self) {
+  if @matches.find(@selected) is some(rank) { @jump_to(@matches[(rank + 1) % @matches.size]) }
+}
+
+pub fn App.end_search(edit self) {
+  @query.clear()
+  @matches.clear()
+}
+
+pub fn App.has_failed_search(self) -> Bool { not @query.is_empty() and @matches.is_empty() }
+
 pub type Direction = up | down
 
 // Moves the selected device one place in the order of priority, unless it's at that end already.
+// After a name that matches nothing, the selected device isn't the one that was meant, so it stays.
 pub fn App.move_selected(edit self, direction: Direction) {
   // The selection follows the device, so pressing the key again moves the same one.
   claim @rack.devices[@selected] == (old @rack).devices[old @selected]
   claim @selected == match direction {
+    _ if not (old @query).is_empty() and (old @matches).is_empty() => old @selected
     :up => max(old @selected - 1, 0)
     :down => min(old @selected + 1, @rack.devices.size - 1)
   }
@@ -61,6 +101,8 @@ pub fn App.move_selected(edit self, direction: Direction) {
     if at != @selected and at != old @selected { @rack.devices[at] == (old @rack).devices[at] }
   }
 
+  if @has_failed_search() { return }
+  @end_search()
   match direction {
     :up => if @selected > 0 {
       @rack.swap_with_next(@selected - 1)

@@ -27,6 +27,9 @@ type Interval = Duration where it > 0s, "has to be more than 0s"
 // How long the program has to finish after a signal such as SIGTERM.
 const time_to_stop = 5s
 
+// Esc and then a quick letter starts a new search, and isn't read as Alt.
+const screen_options = ui.Options { uses_alt: false }
+
 type Failure { message: LogLine }
 type State { app: App, simulation: Simulation }
 
@@ -46,7 +49,7 @@ fn show(edit state: State, interval: Duration) {
 // Takes over the terminal, runs the view until it ends, and then puts the terminal back.
 fn run_on_screen(edit state: State, interval: Duration) -> ui.Ending {
   (ending, received) = terminal.full_screen(time_to_stop, screen => with ScreenIo = screen.io() {
-    ui.run(edit state, (edit draft, edit provider) => with ui.View = edit provider {
+    ui.run(edit state, screen_options, (edit draft, edit provider) => with ui.View = edit provider {
       show(edit draft, interval)
     })
   }) catch e {

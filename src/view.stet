@@ -1,4 +1,5 @@
 // What the screen shows, and what each key does.
+import extra/fuzzy
 import extra/term_ui as ui
 import extra/tui { Frame, Style }
 import ./app { App, Change, changes_kept }
@@ -8,8 +9,7 @@ const muted = Style { dim: true }
 const good = Style { color: :green }
 const caution = Style { color: :yellow }
 const alarm = Style { color: :red, bold: true }
-
-const help = "↑↓ select   Shift-↑↓ or ^U ^D change priority   ^Q quit"
+const matched = Style { color: :cyan, bold: true, underline: true }
 
 // On a screen with fewer rows than this, the table gets the room of the latest changes.
 const rows_for_changes = 20
@@ -33,7 +33,7 @@ pub fn show(edit app: App, title: Str) {
     device_table(edit app)
     ui.separator()
     if rows >= rows_for_changes { latest_changes(app.changes) }
-    ui.label(help, style: muted)
+    bottom_line(app)
   }))
 
   ui.intercept_keys(event => handle_key(edit app, event))
@@ -46,10 +46,20 @@ fn handle_key(edit app: App, event: tui.Event) -> Bool {
     :key(:up, :shift) | :key(:char('u'), :ctrl) => app.move_selected(:up)
     :key(:down, :shift) | :key(:char('d'), :ctrl) => app.move_selected(:down)
     :key(:char('q'), :ctrl) => ui.quit()
+    :key(:char(char), :plain) => app.search("{app.query}{char}")
+    :paste(text) => app.search(app.query + text.trim())
+    :key(:backspace, _) => app.search(without_last_char(app.query))
+    :key(:tab, :plain) => app.next_match()
+    :key(:enter | :escape, _) => app.end_search()
     else => return false
   }
 
   true
+}
+
+fn without_last_char(take text: Text) -> Text {
+  _ = text.pop()
+  text
 }
 
 fn summary(app: App, title: Str) {
@@ -100,7 +110,7 @@ fn cell(app: App, row: Size, column: Column) {
   (state, style) = device_state(device)
   match column {
     :priority => ui.label("{row + 1}", align: :right)
-    :device => ui.label(device.name)
+    :device => ui.styled_text(highlighted_name(device.name, app.query), wraps: false)
     :draw => ui.label(if app.decision is none { "?" } else { "{device.draw}" }, align: :right)
     :limit => ui.label("{device.limit}", style: style, align: :right)
     :minimum => ui.label("{device.minimum}", align: :right)
@@ -108,6 +118,16 @@ fn cell(app: App, row: Size, column: Column) {
     :state => ui.label(state, style: style)
     :meter => ui.canvas(height: :fixed(1), (edit frame) => draw_meter(edit frame, device, style))
   }
+}
+
+// A range of one byte is enough, since a character takes the style of its first.
+fn highlighted_name(name: Str, query: Str) -> List<tui.Run> {
+  offsets = fuzzy.query(query).match_offsets(name)
+  tui.styled_runs(name, offsets.map(at => tui.StyledRange {
+    start: at,
+    end: at + 1,
+    style: matched,
+  }))
 }
 
 fn device_state(device: Device) -> (Str, Style) {
@@ -137,6 +157,24 @@ fn latest_changes(changes: [Change]) {
         "{verb} {change.name} from {change.from} to {change.to} W",
         style: if age == 0 { Style {} } else { muted },
       )
+    }
+  })
+}
+
+fn bottom_line(app: App) {
+  if app.query.is_empty() {
+    help = "Type a name to jump   ↑↓ select   Shift-↑↓ or ^U ^D change priority   ^Q quit"
+    return ui.label(help, style: muted)
+  }
+
+  ui.row(gap: 3, () => {
+    ui.label("Find: {app.query}", style: Style { bold: true })
+    if app.matches.find(app.selected) is some(rank) {
+      ui.label("{rank + 1} of {app.matches.size}")
+      ui.label("Tab next   Shift-↑↓ change priority   Esc clear", style: muted)
+    } else {
+      ui.label("no device matches", style: alarm)
+      ui.label("Esc clear", style: muted)
     }
   })
 }

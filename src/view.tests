@@ -15,7 +15,7 @@ fn render(edit session: ui.Session, edit app: App) -> Frame {
 // Returns the screen after these keys are typed, with each run of spaces as one.
 fn screen(edit app: App, keys: Str = "", size: (Int, Int) = (80, 24)) -> Text {
   var session = ui.Session.new(size)
-  session.send_keys(keys)
+  session.send_keys(keys, uses_alt: false)
   render(edit session, edit app)
     .text()
     .lines()
@@ -86,4 +86,85 @@ test "a screen of any size can be drawn" (columns: u8, rows: u8, draw: rack.Watt
   var app = lab()
   app.take_reading([draw, 400, 0])
   _ = screen(edit app, size: (Int(columns), Int(rows)))
+}
+
+// Returns the name of the device that's selected after these keys.
+fn selected_after(keys: Str) -> Text {
+  var app = App.new(rack_of(["login", "gpu-1", "gpu17", "gpu1", "gpu7", "storage-a", "queue"]))
+  _ = screen(edit app, keys)
+  app.rack.devices[app.selected].name
+}
+
+test "a few letters jump to a device" {
+  expect selected_after("gpu7") == "gpu7"
+  expect selected_after("stor") == "storage-a"
+  expect selected_after("sa") == "storage-a"
+  expect selected_after("q") == "queue"
+  expect selected_after("\x1b[200~stor\n\x1b[201~") == "storage-a"
+}
+
+test "a whole name jumps to that device, whatever is like it" {
+  name = each("gpu1", "gpu-1", "gpu17")
+  expect selected_after(name) == name
+}
+
+test "Backspace corrects a search, and Enter, Esc, an arrow or a move starts a new one" {
+  expect selected_after("gpu1\x7f7") == "gpu7"
+  expect selected_after("\x7fé\x7fstor") == "storage-a"
+  expect selected_after("gpu7{each("\r", "\x1b", down, shift_up)}stor") == "storage-a"
+}
+
+test "Tab goes round the matches" {
+  expect selected_after("gpu7\t") == "gpu17"
+  expect selected_after("gpu7\t\t") == "gpu7"
+  expect selected_after("\t") == "login"
+}
+
+test "nothing moves after a name that matches no device" {
+  var app = lab()
+  expect screen(edit app, "gpu9{shift_up}").contains("Find: gpu9 no device matches")
+  expect names(app.rack) == ["storage", "gpu1", "gpu7"]
+}
+
+test "a search carries on while the load changes" {
+  var app = lab()
+  expect screen(edit app, "gp").contains("Find: gp 1 of 2")
+  app.take_reading([400, 400, 400])
+  _ = screen(edit app, "u7")
+  app.take_reading([400, 400, 350])
+  _ = screen(edit app, shift_up)
+  expect names(app.rack) == ["storage", "gpu7", "gpu1"] and limits(app.rack) == [400, 300, 400]
+}
+
+test "a jump scrolls to a device that's out of sight" {
+  many = List.filled_by(500, at => "node{at}")
+  var app = App.new(rack_of(many.map(name => name[..]))), session = ui.Session.new((80, 24))
+  session.send_keys("node437")
+  expect ui.highlighted_text(render(edit session, edit app)).contains("438 node437")
+}
+
+table Keystroke | bytes: Str {
+  letter_g      | "g"
+  digit         | "7"
+  accent        | "é"
+  space         | " "
+  tab           | "\t"
+  enter         | "\r"
+  backspace     | "\x7f"
+  select_up     | up
+  select_down   | down
+  raise         | shift_up
+  lower         | shift_down
+}
+
+test "no keys change a limit, lose a device or highlight the wrong one" (keys: List<Keystroke>) {
+  var app = lab(), session = ui.Session.new((80, 12))
+  app.take_reading([400, 400, 400])
+  for key in keys {
+    session.send_keys(key.bytes)
+    highlighted = ui.highlighted_text(render(edit session, edit app))
+    expect highlighted.contains(app.rack.devices[app.selected].name)
+    expect app.rack.devices.map(device => (device.name, Int(device.limit))).sorted()
+      == [("gpu1", 400), ("gpu7", 350), ("storage", 400)]
+  }
 }

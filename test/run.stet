@@ -35,6 +35,8 @@ fn main() {
   var screen = tui.Pane.new(80, 24, 0)
   wait_for(terminal, edit screen, "▼ throttled")
   wait_for(terminal, edit screen, "▲ released")
+  terminal.add("gpu7\x1b[1;2A".bytes)
+  wait_for(terminal, edit screen, "10 gpu7")
   terminal.add("\x11".bytes)
 
   // Read to the end, since it can't end while the terminal's buffer is full.
