@@ -20,6 +20,8 @@ pub type App {
   pub readonly decision: Decision? = none,
   // The latest changes, with the newest first.
   pub readonly changes: List<Change> = [],
+  // What's wrong with the readings, if anything.
+  pub warning: Text = "",
 }
   claim @selected < @rack.devices.size
 
@@ -40,6 +42,26 @@ pub fn App.take_reading(edit self, draws: [Watts]) {
     @changes.insert(0, Change { name: device.name, from: limits[at], to: device.limit })
     @changes.truncate(changes_kept)
   }
+}
+
+// Takes a reading that may leave devices out. Each of those is assumed to draw all that it's
+// allowed, so that the rest of the rack stays protected.
+pub fn App.take_reports(edit self, reports: [Watts?]) {
+  require reports.size == @rack.devices.size
+
+  var draws = List<Watts>(), silent = List<Text>()
+  for at, device in @rack.devices {
+    draws.push(reports[at] else device.limit)
+    if reports[at] is none { silent.push(device.name) }
+  }
+
+  @warning = if silent.is_empty() {
+    ""
+  } else {
+    "No reading, so counted at limit: {silent.join(", ")}"
+  }
+
+  @take_reading(draws)
 }
 
 pub fn App.select(edit self, position: Size) {

@@ -1,4 +1,4 @@
-// rack-power RACK
+// rack-power RACK [--live FOLDER] [--every TIME]
 //
 // Keeps a rack under its power cap, and shows its devices until the operator quits.
 must be proved
@@ -9,18 +9,23 @@ import screen_io { ScreenIo }
 import terminal
 import extra/term_ui as ui
 import ./app { App }
+import ./live { Feed }
 import ./rack { Rack }
 import ./rack_file
 import ./simulation { Simulation }
 import ./view
+import ./watt_lines
 
 // Keeps the rack that the JSON file RACK describes under its power cap.
 data Options {
   rack: cli.File,
-  every: Interval = 250ms,  // how often to take a reading
+  live: cli.File?,  // read FOLDER/readings and write FOLDER/limits, instead of simulating the load
+  every: Interval = 250ms,  // how often to look for a reading
 }
 
-Options is cli.Cli { rack as "RACK", every as "--every TIME" }
+Options is cli.Cli {
+  rack as "RACK", live as "--live FOLDER", every as "--every TIME"
+}
 
 type Interval = Duration where it > 0s, "has to be more than 0s"
 
@@ -31,7 +36,8 @@ const time_to_stop = 5s
 const screen_options = ui.Options { uses_alt: false }
 
 type Failure { message: LogLine }
-type State { app: App, simulation: Simulation }
+type Source = simulated(Simulation) | live(Path, Feed)
+type State { app: App, source: Source }
 
 fn load_rack(path: Path) -> Rack {
   contents = io.read(path) catch e { fail Failure { message: "can't read the rack: {e}" } }
@@ -40,14 +46,22 @@ fn load_rack(path: Path) -> Rack {
 
 fn show(edit state: State, interval: Duration) {
   if ui.every("reading", interval) {
-    state.app.take_reading(state.simulation.next_reading(state.app.rack))
+    match edit state.source {
+      :simulated(simulation) => state.app.take_reading(simulation.next_reading(state.app.rack))
+      :live(folder, feed) => feed.poll(folder, edit state.app, ui.elapsed())
+    }
   }
 
-  view.show(edit state.app, "Rack power (simulated load)")
+  title = match state.source {
+    :simulated(_) => "Rack power (simulated load)"
+    :live(_, _) => "Rack power (live)"
+  }
+
+  view.show(edit state.app, title)
 }
 
 // Takes over the terminal, runs the view until it ends, and then puts the terminal back.
-fn run_on_screen(edit state: State, interval: Duration) -> ui.Ending {
+fn run_on_screen(take state: State, interval: Duration) -> ui.Ending {
   (ending, received) = terminal.full_screen(time_to_stop, screen => with ScreenIo = screen.io() {
     ui.run(edit state, screen_options, (edit draft, edit provider) => with ui.View = edit provider {
       show(edit draft, interval)
@@ -61,10 +75,31 @@ fn run_on_screen(edit state: State, interval: Duration) -> ui.Ending {
   ending
 }
 
+fn run_live(take rack: Rack, folder: Path, interval: Duration) -> ui.Ending {
+  // Two arbiters would each overwrite the other's limits.
+  _lock = io.lock("{folder}/", 0s) catch e {
+    if e.reason is :busy {
+      fail Failure { message: "another arbiter is using that folder" }
+    }
+
+    fail Failure { message: "can't use the folder: {e}" }
+  }
+
+  feed = live.start(folder, edit rack) catch e {
+    match e {
+      io.Error(reason) => fail Failure { message: "can't use the folder: {reason}" }
+      watt_lines.BadLine(reason) => fail Failure { message: "in the saved limits, {reason}" }
+    }
+  }
+
+  run_on_screen(State { app: App.new(rack), source: :live(folder, feed) }, interval)
+}
+
 fn run(options: Options) -> ui.Ending {
-  app = App.new(load_rack(options.rack.path()))
-  var state = State { app, simulation: Simulation.new(Random.below(Int.max_value())) }
-  run_on_screen(edit state, options.every)
+  rack = load_rack(options.rack.path())
+  if options.live is some(folder) { return run_live(rack, folder.path(), options.every) }
+  simulation = Simulation.new(Random.below(Int.max_value()))
+  run_on_screen(State { app: App.new(rack), source: :simulated(simulation) }, options.every)
 }
 
 fn main() -> u8 {

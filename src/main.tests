@@ -60,3 +60,27 @@ test "an interval of zero is refused" {
   Env.arguments = ["rack.json", "--every", "0s"]
   expect main() == 2
 }
+
+fn prepare_live_folder() {
+  Env.arguments = ["rack.json", "--live", "live"]
+  io.make_folders("live")
+}
+
+test "a live rack's limits are written at the start" {
+  run_as_written()
+  prepare_live_folder()
+  Stdin.after(1s, ctrl_q)
+  expect main() == 0 and Stdout.out.contains("(live)") and Stdout.out.contains("Not arbitrating")
+  expect io.read_text("live/limits").starts_with("core-switch 150\nstorage-a 400\n")
+}
+
+test "a live folder that's missing, taken or another rack's is refused" {
+  run_as_written()
+  Env.arguments = ["rack.json", "--live", "live"]
+  expect main() == 1 and has_logged("can't use the folder")
+  prepare_live_folder()
+  io.save("live/limits", "toaster 800\n")
+  expect main() == 1 and has_logged("in the saved limits, line 1")
+  _lock = io.lock("live/")
+  expect main() == 1 and has_logged("another arbiter")
+}

@@ -56,6 +56,17 @@ pub type Decision =
 
 pub fn Rack.new(policy: Policy, take devices: List<Device>) -> Rack { Rack { policy, devices } }
 
+// Starts from the limits of an earlier run, for the devices that had one. A device's range may have
+// been edited since then, so a limit that's outside it moves to the nearer end.
+pub fn Rack.resume(edit self, limits: [Watts?]) {
+  require limits.size == @devices.size
+
+  for at, saved in limits {
+    edit device = @devices[at]
+    if saved is some(limit) { device.limit = limit.clamp(device.minimum, device.maximum) }
+  }
+}
+
 pub fn Rack.total(self) -> Int { @devices.sum(device => device.draw) }
 
 // This is negative when the rack is over its cap.

@@ -1,0 +1,56 @@
+// Real devices, by way of a folder. The site's own collector replaces the file `readings` there,
+// and applies the limits that it finds in the file `limits`.
+import io
+import ./app { App }
+import ./rack { Rack }
+import ./watt_lines
+
+// With no new reading for this long, the operator is warned.
+const quiet_time = 10s
+
+// Which version of the readings file was last used, and when. Each gets only one decision. If a
+// collector stops, acting on its last reading again and again would run every limit to one end.
+pub type Feed { last_used: io.Stat?, used_at: Duration = 0s }
+
+// Carries on from the limits of an earlier run, so that a restart doesn't release them all at once.
+// A reading that's already there is of unknown age, so it's never used.
+pub fn start(folder: Path, edit rack: Rack) -> Feed {
+  saved = io.read_text("{folder}/limits") catch io.Error { reason: :missing, .. } { "" }
+  rack.resume(watt_lines.parse(saved, rack))
+  io.save("{folder}/limits", watt_lines.format_limits(rack))
+  Feed { last_used: io.stat("{folder}/readings") }
+}
+
+// Makes a decision if there's a new reading. `now` is the time since the screen appeared.
+pub fn Feed.poll(edit self, folder: Path, edit app: App, now: Duration) {
+  @use_new_reading(folder, edit app, now) catch e {
+    app.warning = match e {
+      io.Error(reason) => "Not arbitrating: {reason}"
+      watt_lines.BadLine(reason) => "Not arbitrating: in readings, {reason}"
+    }
+
+    return
+  }
+
+  if now - @used_at >= quiet_time {
+    app.warning = "Not arbitrating: no new reading for {(now - @used_at).seconds()} s"
+  }
+}
+
+fn Feed.use_new_reading(edit self, folder: Path, edit app: App, now: Duration) {
+  // The version and the contents come from one open file, so that they belong together.
+  file = io.open("{folder}/readings")
+  version = file.stat()
+  if version == @last_used { return }
+  text = file.read_all().utf8_lossy()
+
+  // A file that's being rewritten in place is empty for a moment.
+  if text.is_blank() { return }
+
+  // The decision counts only once it's saved, so the screen never shows a limit that wasn't sent.
+  var next = copy app
+  next.take_reports(watt_lines.parse(text, app.rack))
+  io.save("{folder}/limits", watt_lines.format_limits(next.rack))
+  app = next
+  (@last_used, @used_at) = (version, now)
+}

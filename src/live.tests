@@ -1,0 +1,109 @@
+import system { FakeDisk }
+import ./samples { limits, rack_of }
+
+with Fs, Disk, FileInfo, FileControl = FakeDisk.new()
+
+const overloaded = "a 400\nb 400\nc 400\n"
+
+type Arbiter { app: App, feed: Feed }
+
+fn started() -> Arbiter {
+  io.make_folders("live")
+  var lab = rack_of(["a", "b", "c"])
+  feed = start("live", edit lab)
+  Arbiter { app: App.new(lab), feed }
+}
+
+fn Arbiter.poll(edit self, now: Duration = 0s) { @feed.poll("live", edit @app, now) }
+
+fn Arbiter.receive(edit self, readings: Str, now: Duration = 0s) {
+  io.save("live/readings", readings)
+  @poll(now)
+}
+
+fn saved() -> Text { io.read_text("live/limits") }
+
+test "each reading gets one decision, even if it repeats the last" {
+  var arbiter = started()
+  expect saved() == "a 400\nb 400\nc 400\n"
+  arbiter.receive(overloaded)
+  for _ in 0..5 { arbiter.poll() }
+  expect saved() == "a 400\nb 400\nc 350\n"
+  arbiter.receive(overloaded)
+  expect saved() == "a 400\nb 400\nc 300\n"
+}
+
+test "when the collector stops, the limits hold and the operator is told" {
+  var arbiter = started()
+  for _ in 0..3 { arbiter.receive(overloaded) }
+  arbiter.receive("a 1\nb 1\nc 1\n", 5s)
+  arbiter.poll(14s)
+  expect arbiter.app.warning == ""
+  arbiter.poll(15s)
+  expect arbiter.app.warning == "Not arbitrating: no new reading for 10 s"
+  expect saved() == "a 400\nb 400\nc 300\n"
+  arbiter.receive(overloaded, 20s)
+  expect arbiter.app.warning == ""
+}
+
+test "a restart keeps the limits, and doesn't use the old reading" {
+  var first = started()
+  first.receive(overloaded)
+  var second = started()
+  second.poll()
+  expect limits(second.app.rack) == [400, 400, 350] and saved() == "a 400\nb 400\nc 350\n"
+}
+
+test "a saved limit is brought into a range that has changed" {
+  io.make_folders("live")
+  io.save("live/limits", "c 20\na 900\n")
+  _ = started()
+  expect saved() == "a 400\nb 400\nc 100\n"
+}
+
+test "a limits file that isn't this rack's is left alone" {
+  io.make_folders("live")
+  io.save("live/limits", "z 20\n")
+  expect started() fails watt_lines.BadLine { fault: :unknown_device, .. }
+  expect saved() == "z 20\n"
+}
+
+test "a device that doesn't report counts as drawing its limit" {
+  var arbiter = started()
+  arbiter.receive("a 400\nc 300\n")
+  expect saved() == "a 400\nb 400\nc 350\n"
+  expect arbiter.app.warning == "No reading, so counted at limit: b"
+}
+
+test "a reading that's missing, empty or malformed changes nothing" {
+  var arbiter = started()
+  arbiter.poll()
+  expect arbiter.app.warning.contains("no such file")
+  arbiter.receive("")
+  arbiter.receive("a 400\nb 400\nc 40")
+  expect arbiter.app.warning.starts_with("Not arbitrating: in readings, line 3")
+  expect arbiter.app.decision is none and saved() == "a 400\nb 400\nc 400\n"
+}
+
+test "a decision that can't be saved isn't shown, and is tried again" {
+  var arbiter = started()
+  io.save("live/readings", overloaded)
+  Fs.free_bytes = 0
+  for _ in 0..3 { arbiter.poll() }
+  expect arbiter.app.warning.starts_with("Not arbitrating")
+  expect limits(arbiter.app.rack) == [400, 400, 400]
+  Fs.free_bytes = 1_000_000
+  arbiter.poll()
+  expect saved() == "a 400\nb 400\nc 350\n" and arbiter.app.warning == ""
+}
+
+test "after a power cut during a save, a restart finds the old limits or the new" {
+  var arbiter = started()
+  arbiter.receive(overloaded)
+  io.save("live/readings", overloaded)
+  Disk.power_loss_after = each(0..8)
+  arbiter.poll()
+  Disk.restart(each(0..10))
+  resumed = limits(started().app.rack)
+  expect resumed == [400, 400, 350] or resumed == [400, 400, 300]
+}
