@@ -3,6 +3,12 @@ import ./rack { Decision, Device, Policy }
 type Small = Int where 0 <= it <= 40
 data Load { minimum: Small, range: Small, demand: Small, later_demand: Small }
 
+fn devices_for(loads: [Load]) -> List<Device> {
+  loads.map(load => {
+    Device.new("device", load.minimum, load.minimum + load.range) else panic("the range is valid")
+  })
+}
+
 // Decides until there's nothing more to do, and returns the last decision. Each decision before
 // that moves a limit by a watt at least, and always the same way.
 fn settle(edit rack: Rack, demands: [Watts]) -> Decision {
@@ -20,11 +26,7 @@ test "a steady load ends up under the cap, unless the minimums don't allow it" (
   step: Small,
   extra_margin: Small,
 ) {
-  devices = loads.map(load => {
-    Device.new("device", load.minimum, load.minimum + load.range) else panic("the range is valid")
-  })
-
-  var rack = Rack.new(Policy.new(cap, step + 1, step + 1 + extra_margin), devices)
+  var rack = Rack.new(Policy.new(cap, step + 1, step + 1 + extra_margin), devices_for(loads))
   first: List<Watts> = loads.map(load => load.demand)
   later: List<Watts> = loads.map(load => load.later_demand)
   for demands in [first, later] {
@@ -37,4 +39,28 @@ test "a steady load ends up under the cap, unless the minimums don't allow it" (
     expect rack.headroom() <= rack.policy.margin
       or rack.devices.all(device => device.limit == device.maximum)
   }
+}
+
+type Lag = Int where 0 <= it <= 4
+
+test "late readings don't cause flapping, if the margin has a step more for each decision of lag" (
+  loads: List<Load>,
+  cap: u8,
+  step: Small,
+  lag: Lag,
+) {
+  var rack = Rack.new(Policy.new(cap, step + 1, (step + 1) * (lag + 1)), devices_for(loads))
+  first: List<Watts> = loads.map(load => load.demand)
+  later: List<Watts> = loads.map(load => load.later_demand)
+  _ = settle(edit rack, first)
+
+  var moves = Moves {}, on_the_way = List.filled(lag, draws_under(rack, later))
+  for _ in 0..60 {
+    on_the_way.push(draws_under(rack, later))
+    before = copy rack
+    _ = rack.arbitrate(on_the_way.remove(0))
+    moves.note(before, rack)
+  }
+
+  expect not (moves.has_fallen and moves.has_risen)
 }

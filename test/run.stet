@@ -1,25 +1,19 @@
 // Types into the built program, PROGRAM, on a terminal of its own, and checks what it draws.
-//
-// Keep this to starting, a key or two and quitting. Test whole screens with a ui.Session.
 import exec
 import io
-import net
 import settings
+import system
 import tasks
 import extra/tui
 
 const example: [u8] = embed "../examples/lab.json"
+const shift_up = "\x1b[1;2A"
+const ctrl_q = "\x11"
 
-// Plays the program's output on `screen`, which is a terminal emulator, until that shows `text`.
-fn wait_for(terminal: net.Conn, edit screen: tui.Pane, text: Str) {
-  while not screen.frame(0).text().contains(text) {
-    output = tasks.limit_waits(10s, () => terminal.next()) catch _ { none }
-    _ = screen.push(output else panic("it didn't show {text}, but {screen.frame(0).text()}"))
-  }
-}
+// `screen` is a terminal emulator, on which the program's output is played.
+type Running { child: exec.Child, screen: tui.Pane }
 
-fn main() {
-  program = settings.text("PROGRAM") else panic("PROGRAM isn't set")
+fn start(command: exec.Command) -> Running {
   options = exec.Start {
     input: :terminal,
     output: :terminal,
@@ -28,18 +22,75 @@ fn main() {
     input_permit: exec.any_input(),
   }
 
-  io.save("lab.json", example)
-  :started(child) =
-    exec.start("{program} lab.json --every 10ms", options) else panic("it didn't start")
-  terminal = Exec.stream(child, :input) else panic("it has no terminal")
-  var screen = tui.Pane.new(80, 24, 0)
-  wait_for(terminal, edit screen, "▼ throttled")
-  wait_for(terminal, edit screen, "▲ released")
-  terminal.add("gpu7\x1b[1;2A".bytes)
-  wait_for(terminal, edit screen, "10 gpu7")
-  terminal.add("\x11".bytes)
+  :started(child) = exec.start(command, options) else panic("it didn't start")
+  Running { child, screen: tui.Pane.new(80, 24, 0) }
+}
+
+fn Running.wait_for(edit self, text: Str) {
+  terminal = Exec.stream(@child, :input) else panic("it has no terminal")
+  deadline = Clock.monotonic() + 30s
+  while not @screen.frame(0).text().contains(text) {
+    next = tasks.limit_waits(30s, () => terminal.next()) catch _ { none }
+    if next is some(output) and Clock.monotonic() < deadline {
+      _ = @screen.push(output)
+    } else {
+      panic("it didn't show {text}, but {@screen.frame(0).text()}")
+    }
+  }
+}
+
+fn Running.press(edit self, keys: Str, expected: Str) {
+  terminal = Exec.stream(@child, :input) else panic("it has no terminal")
+  terminal.add(keys.bytes)
+  @wait_for(expected)
+}
+
+fn Running.quit(self) {
+  terminal = Exec.stream(@child, :input) else panic("it has no terminal")
+  terminal.add(ctrl_q.bytes)
 
   // Read to the end, since it can't end while the terminal's buffer is full.
-  while tasks.limit_waits(10s, () => terminal.next()) is not none {}
-  if not exec.wait_for_end(child) is :exited(0) { panic("it didn't end cleanly") }
+  while tasks.limit_waits(30s, () => terminal.next()) is not none {}
+  if not exec.wait_for_end(@child) is :exited(0) { panic("it didn't end cleanly") }
+}
+
+fn simulated_lab(program: system.Setting) {
+  io.save("lab.json", example)
+  var arbiter = start("{program} lab.json --every 10ms")
+  arbiter.wait_for("▼ throttled")
+  arbiter.wait_for("▲ released")
+  arbiter.press("gpu7{shift_up}", "10 gpu7")
+  arbiter.quit()
+}
+
+// This has far more devices than any rack, and each draws its maximum of 400 W.
+fn large_live_rack(program: system.Setting) {
+  names = List.filled_by(10_000, at => "node{at + 1}")
+  devices = names.map(name => "\{\"name\": \"{name}\", \"minimum\": 100, \"maximum\": 400}")
+  policy = `"cap": 3000000, "step": 50, "margin": 100`
+  io.save("large.json", "\{{policy}, \"devices\": [{devices.join(",")}]}")
+  readings = names.map(name => "{name} 400\n").join("")
+  io.make_folders("live")
+
+  var arbiter = start("{program} large.json --live live")
+  arbiter.wait_for("waiting for a reading")
+  io.save("live/readings", readings)
+  arbiter.wait_for("throttled node10000 from 400 to 350 W")
+
+  second = exec.run("{program} large.json --live live", timeout: 30s)
+  if not second.error.contains("another arbiter") { panic("two arbiters ran at once") }
+
+  arbiter.press("node10000{shift_up}", "9999 node10000")
+  io.save("live/readings", readings)
+  arbiter.wait_for("throttled node9999 from 400 to 350 W")
+  arbiter.quit()
+  if not io.read_text("live/limits").ends_with("node9998 400\nnode10000 350\nnode9999 350\n") {
+    panic("the limits weren't saved")
+  }
+}
+
+fn main() {
+  program = settings.text("PROGRAM") else panic("PROGRAM isn't set")
+  simulated_lab(program)
+  large_live_rack(program)
 }
