@@ -38,8 +38,13 @@ pub fn Feed.poll(edit self, folder: Path, edit app: App, now: Duration) {
 }
 
 fn Feed.use_new_reading(edit self, folder: Path, edit app: App, now: Duration) {
+  path: Path = "{folder}/readings"
+
+  // Opening a named pipe would freeze the screen until something wrote to it.
+  if io.stat(path) is some(found) and found.kind is not :file { fail io.error(path, :not_file) }
+
   // The version and the contents come from one open file, so that they belong together.
-  file = io.open("{folder}/readings")
+  file = io.open(path)
   version = file.stat()
   if version == @last_used { return }
   text = file.read_all().utf8_lossy()

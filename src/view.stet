@@ -29,7 +29,10 @@ table Column | title: Str | width: ui.Length | align: ui.Align {
 pub fn show(edit app: App, title: Str) {
   ui.with_size((_, rows) => ui.column(padding: (1, 0), () => {
     summary(app, title)
-    if not app.warning.is_empty() { ui.label(app.warning, style: alarm) }
+    if not app.warning.is_empty() {
+      ui.column(height: :at_most(2), () => ui.text(app.warning, style: alarm))
+    }
+
     ui.separator()
     device_table(edit app)
     ui.separator()

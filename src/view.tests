@@ -55,6 +55,13 @@ test "it says so when throttling can't help" {
   expect app.changes.map(change => Int(change.to)) == [100, 150, 200]
 }
 
+test "a long warning wraps, and leaves room for the table" {
+  var app = lab()
+  app.warning = "{"word ".repeat(20)}cause {"word ".repeat(900)}"
+  shown = screen(edit app)
+  expect shown.contains("cause") and shown.contains("3 gpu7")
+}
+
 test "the arrows move the selection" {
   var app = lab()
   _ = screen(edit app, "{down}{down}{down}{up}")

@@ -89,8 +89,18 @@ fn large_live_rack(program: system.Setting) {
   }
 }
 
+fn readings_as_named_pipe(program: system.Setting) {
+  io.save("lab.json", example)
+  io.make_folders("piped")
+  _ = exec.output("mkfifo piped/readings", timeout: 30s)
+  var arbiter = start("{program} lab.json --live piped")
+  arbiter.wait_for("Not arbitrating")
+  arbiter.quit()
+}
+
 fn main() {
   program = settings.text("PROGRAM") else panic("PROGRAM isn't set")
   simulated_lab(program)
   large_live_rack(program)
+  readings_as_named_pipe(program)
 }
