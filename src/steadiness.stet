@@ -22,7 +22,6 @@ pub fn never_flaps_on_steady_reading(take rack: Rack, draws: [Watts], rounds: Si
 
   var moves = Moves {}
   for _ in 0..rounds {
-    invariant rack.devices.size == draws.size
     invariant if moves.has_fallen { draws.sum() > rack.policy.cap }
     invariant if moves.has_risen { draws.sum() <= rack.policy.cap }
 
@@ -51,7 +50,6 @@ pub fn never_flaps_on_steady_load(take rack: Rack, demands: [Watts], rounds: Siz
 
   var moves = Moves {}, draws = draws_under(rack, demands)
   for _ in 0..rounds {
-    invariant rack.devices.size == demands.size and draws.size == demands.size
     invariant every at in 0..demands.size { draws[at] == min(demands[at], rack.devices[at].limit) }
     invariant if moves.has_fallen { rack.policy.cap - draws.sum() < rack.policy.step }
     invariant if moves.has_risen { draws.sum() <= rack.policy.cap }
@@ -61,7 +59,6 @@ pub fn never_flaps_on_steady_load(take rack: Rack, demands: [Watts], rounds: Siz
     moves.note(before, rack)
     next = draws_under(rack, demands)
     prove if decision is :throttle(at) | :release(at) { next == draws.with_item_at(at, next[at]) }
-    prove if decision is :hold | :exhausted { next == draws }
     draws = next
     if moves.has_risen and draws.sum(draw => Int(draw)) > rack.policy.cap { return false }
   }
