@@ -9,6 +9,14 @@ type Moves { has_fallen: Bool = false, has_risen: Bool = false }
 fn Moves.note(edit self, before: Rack, after: Rack) {
   require before.devices.size == after.devices.size
 
+  // No move goes unnoticed, or the proofs below would say nothing.
+  claim if old @has_fallen { @has_fallen }
+  claim if old @has_risen { @has_risen }
+  claim every at in 0..before.devices.size {
+    (@has_fallen or after.devices[at].limit >= before.devices[at].limit)
+      and (@has_risen or after.devices[at].limit <= before.devices[at].limit)
+  }
+
   for at in 0..before.devices.size {
     if after.devices[at].limit < before.devices[at].limit { @has_fallen = true }
     if after.devices[at].limit > before.devices[at].limit { @has_risen = true }
