@@ -24,6 +24,8 @@ pub type App {
   pub warning: Text = "",
 }
   claim @selected < @rack.devices.size
+  // Only a reading or a move changes the rack. Searching and selecting never do.
+  claim every pub method except [take_reading, take_reports, move_selected] { @rack == old @rack }
 
 pub fn App.new(take rack: Rack) -> App {
   require not rack.devices.is_empty()
@@ -31,8 +33,24 @@ pub fn App.new(take rack: Rack) -> App {
   App { rack }
 }
 
+// The rack after one decision on these draws, and that decision.
+pub spec fn arbitrated(rack: Rack, draws: [Watts]) -> (Rack, Decision) {
+  var next = rack
+  decision = next.arbitrate(draws)
+  (next, decision)
+}
+
+// The operator is at the same device, and has the same search in progress.
+pub spec fn is_same_place(a: App, b: App) -> Bool {
+  a.selected == b.selected and a.query == b.query and a.matches == b.matches
+}
+
 pub fn App.take_reading(edit self, draws: [Watts]) {
   require draws.size == @rack.devices.size
+
+  // A reading gets exactly one decision, and doesn't disturb the operator.
+  claim @decision is some(made) and (@rack, made) == arbitrated(old @rack, draws)
+  claim is_same_place(self, old self) and @warning == old @warning
 
   limits = @rack.devices.map(device => device.limit)
   decision = @rack.arbitrate(draws)
@@ -48,6 +66,19 @@ pub fn App.take_reading(edit self, draws: [Watts]) {
 // allowed, so that the rest of the rack stays protected.
 pub fn App.take_reports(edit self, reports: [Watts?]) {
   require reports.size == @rack.devices.size
+
+  // Each device counts as drawing what it reported, or else the limit that it had.
+  claim @rack.devices.size == reports.size and every at in 0..reports.size {
+    @rack.devices[at].draw == (reports[at] else (old @rack).devices[at].limit)
+  }
+
+  // Those draws get exactly one decision, which doesn't disturb the operator.
+  claim @decision is some(made)
+    and (@rack, made) == arbitrated(old @rack, @rack.devices.map(device => device.draw))
+  claim is_same_place(self, old self)
+
+  // There's a warning if, and only if, a device was left out.
+  claim @warning.is_empty() == every report in reports { report is not none }
 
   var draws = List<Watts>(), silent = List<Text>()
   for at, device in @rack.devices {

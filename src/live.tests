@@ -75,6 +75,29 @@ test "a device that doesn't report counts as drawing its limit" {
   expect arbiter.app.warning == "No reading, so counted at limit: b"
 }
 
+test "a throttled device that doesn't report counts at its limit, and not at its maximum" {
+  var arbiter = started()
+  arbiter.receive(overloaded)
+  arbiter.receive("a 400\nb 250\n")
+  expect arbiter.app.rack.total() == 1000 and arbiter.app.decision == :hold
+  expect saved() == "a 400\nb 400\nc 350\n"
+}
+
+test "the warning names each device that's left out, until they're all back" {
+  var arbiter = started()
+  arbiter.receive("b 100\n")
+  expect arbiter.app.warning == "No reading, so counted at limit: a, c"
+  arbiter.receive(overloaded)
+  expect arbiter.app.warning == ""
+}
+
+test "a search carries on through a live reading, whether it's whole, partial or refused" {
+  var arbiter = started()
+  arbiter.app.search("b")
+  arbiter.receive(each(overloaded, "a 400\n", "a lot\n"))
+  expect (arbiter.app.query, arbiter.app.selected) == ("b", 1) and arbiter.app.matches == [1]
+}
+
 test "a reading that's missing, empty or malformed changes nothing" {
   var arbiter = started()
   arbiter.poll()
