@@ -83,6 +83,19 @@ test "a throttled device that doesn't report counts at its limit, and not at its
   expect saved() == "a 400\nb 400\nc 350\n"
 }
 
+test "one file that keeps coming with a device left out settles, and then stays put" {
+  var arbiter = started()
+  for limit in [350, 300, 250, 250, 250, 250] {
+    arbiter.receive("a 400\nb 330\n")
+    expect saved() == "a 400\nb 400\nc {limit}\n"
+  }
+
+  for limit in [300, 350, 350, 350] {
+    arbiter.receive("a 400\nb 170\n")
+    expect saved() == "a 400\nb 400\nc {limit}\n"
+  }
+}
+
 test "the warning names each device that's left out, until they're all back" {
   var arbiter = started()
   arbiter.receive("b 100\n")
