@@ -1,5 +1,6 @@
-// Proofs that no device flaps. Each function here puts a rack through any number of decisions, and
-// returns whether it behaved. The program itself never calls them.
+// Proofs that no device flaps, and that the rack gets under its cap. Each public function here puts
+// a rack through any number of decisions, and returns whether it behaved. The program itself never
+// calls them.
 import ./app { App, arbitrated }
 import ./rack { Rack, Watts }
 
@@ -111,47 +112,128 @@ fn counted_under(rack: Rack, habits: [Habit]) -> List<Watts> {
 
 fn Habit.counted(self, limit: Watts) -> Watts { @report(limit) else limit }
 
-// The same goes for live readings, with any mix of habits. That includes one file that comes again
-// and again with some devices left out, whose draws then follow their limits while the rest don't.
+// What it would be counted as if every device were at its minimum.
+fn counted_at_minimums(rack: Rack, habits: [Habit]) -> List<Watts> {
+  require habits.size == rack.devices.size
+  claim result.size == habits.size
+  claim every at in 0..habits.size { result[at] == habits[at].counted(rack.devices[at].minimum) }
+
+  List.filled_by(habits.size, at => habits[at].counted(rack.devices[at].minimum))
+}
+
+// For each device, how many steps it would take to reach its minimum.
+spec fn steps_left(rack: Rack) -> [Int] {
+  rack.devices.map(device => (device.limit - device.minimum).ceil_div(rack.policy.step))
+}
+
+proof fn one_step_fewer(room: Int, step: Int) {
+  require room >= 1, step >= 1
+  claim max(room - step, 0).ceil_div(step) == room.ceil_div(step) - 1
+}
+
+// Gives the app one reading. The two proofs below are built on what that does.
+fn take_steady_reports(edit app: App, habits: [Habit]) {
+  require habits.size == app.rack.devices.size
+
+  spec start = old app.rack
+  spec least = counted_at_minimums(start, habits)
+  spec spare = start.policy.cap - counted_under(start, habits).sum()
+  claim app.rack.policy == start.policy and app.rack.devices.size == habits.size
+  claim counted_at_minimums(app.rack, habits) == least
+
+  // Limits fall only over the cap, and rise only past the margin.
+  claim every at in 0..habits.size {
+    (spare < 0 or app.rack.devices[at].limit >= start.devices[at].limit)
+      and (spare > start.policy.margin or app.rack.devices[at].limit <= start.devices[at].limit)
+  }
+
+  // The headroom of the next reading is within a step of this one's.
+  claim if spare < 0 {
+    spare <= start.policy.cap - counted_under(app.rack, habits).sum() <= spare + start.policy.step
+  } else {
+    0 <= start.policy.cap - counted_under(app.rack, habits).sum() <= spare
+  }
+
+  // Over the cap, a step is used up, unless it would do no good.
+  claim if spare < 0 and counted_under(start, habits) != least {
+    steps_left(app.rack).sum() == steps_left(start).sum() - 1
+  }
+
+  spec draws = counted_under(start, habits)
+  app.take_reports(reports_under(app.rack, habits))
+  prove app.rack.devices.map(device => device.draw) == draws
+  spec made = app.decision else :hold
+  prove (app.rack, made) == arbitrated(start, draws)
+  prove app.rack.policy == start.policy
+  spec next = counted_under(app.rack, habits)
+  prove if made is :throttle(at) | :release(at) { next == draws.with_item_at(at, next[at]) }
+  prove if made is :hold | :exhausted { next == draws }
+  prove if made is :exhausted { draws == least }
+  prove if made is :throttle(at) { draws[at] - start.policy.step <= next[at] <= draws[at] }
+  prove if made is :release(at) { draws[at] <= next[at] <= draws[at] + start.policy.step }
+  if app.decision is some(:throttle(at)) {
+    proof one_step_fewer(start.devices[at].limit - start.devices[at].minimum, start.policy.step)
+    prove steps_left(app.rack)[at] == steps_left(start)[at] - 1
+    prove steps_left(app.rack) == steps_left(start).with_item_at(at, steps_left(start)[at] - 1)
+  }
+}
+
+// No device flaps on live readings either, with any mix of habits. That includes one file that
+// comes again and again with some devices left out, whose draws then follow their limits while the
+// rest don't.
 pub fn never_flaps_on_steady_reports(take app: App, habits: [Habit], rounds: Size) -> Bool {
   require habits.size == app.rack.devices.size
   claim result
 
-  var moves = Moves {}, draws = counted_under(app.rack, habits)
+  policy = copy app.rack.policy
+  var moves = Moves {}
   for _ in 0..rounds {
-    invariant habits.size == app.rack.devices.size and draws.size == habits.size
-    invariant every at in 0..habits.size {
-      draws[at] == habits[at].counted(app.rack.devices[at].limit)
+    invariant app.rack.policy == policy and app.rack.devices.size == habits.size
+    invariant if moves.has_fallen {
+      policy.cap - counted_under(app.rack, habits).sum() < policy.step
     }
 
-    invariant if moves.has_fallen { app.rack.policy.cap - draws.sum() < app.rack.policy.step }
-    invariant if moves.has_risen { draws.sum() <= app.rack.policy.cap }
+    invariant if moves.has_risen { counted_under(app.rack, habits).sum() <= policy.cap }
+    invariant not (moves.has_fallen and moves.has_risen)
 
     before = copy app.rack
-    app.take_reports(reports_under(before, habits))
-    prove app.rack.devices.map(device => device.draw) == draws
-    spec made = app.decision else :hold
-    prove (app.rack, made) == arbitrated(before, draws)
-    prove app.rack.policy == before.policy
+    spec spare = policy.cap - counted_under(before, habits).sum()
+    spec seen = moves
+    take_steady_reports(edit app, habits)
     moves.note(before, app.rack)
-    next = counted_under(app.rack, habits)
-    prove if made is :throttle(at) | :release(at) { next == draws.with_item_at(at, next[at]) }
-    prove if made is :hold | :exhausted { next == draws }
-    prove if made is :throttle(at) { draws[at] - before.policy.step <= next[at] <= draws[at] }
-    prove if made is :release(at) { draws[at] <= next[at] <= draws[at] + before.policy.step }
-    prove if made is :throttle(_) {
-      draws.sum() - before.policy.step <= next.sum() <= draws.sum()
-        and draws.sum() > before.policy.cap
+    prove if moves.has_fallen { seen.has_fallen or spare < 0 }
+    prove if moves.has_risen { seen.has_risen or spare > policy.margin }
+    if moves.has_risen and counted_under(app.rack, habits).sum(draw => Int(draw)) > policy.cap {
+      return false
     }
-
-    prove if made is :release(_) {
-      draws.sum() <= next.sum() <= draws.sum() + before.policy.step
-        and before.policy.cap - draws.sum() > before.policy.margin
-    }
-
-    draws = next
-    if moves.has_risen and draws.sum(draw => Int(draw)) > app.rack.policy.cap { return false }
   }
 
   not (moves.has_fallen and moves.has_risen)
+}
+
+// A steady rack gets under its cap and stays there, or else draws no more than it would with every
+// device at its minimum. That takes one decision for each step that its devices have left, at most.
+pub fn gets_under_cap(take app: App, habits: [Habit], rounds: Size) -> ProofOnly<Bool> {
+  require habits.size == app.rack.devices.size
+  claim if rounds >= steps_left(old app.rack).sum() { result }
+
+  spec start = app.rack
+  spec least = counted_at_minimums(start, habits)
+  spec goal = max(start.policy.cap, least.sum())
+  for round in 0..rounds {
+    invariant app.rack.policy == start.policy and app.rack.devices.size == habits.size
+    invariant counted_at_minimums(app.rack, habits) == least
+    invariant counted_under(app.rack, habits).sum() <= goal
+      or steps_left(app.rack).sum() <= steps_left(start).sum() - round
+
+    take_steady_reports(edit app, habits)
+  }
+
+  prove every steps in steps_left(app.rack) { steps >= 0 }
+  prove if steps_left(app.rack).sum() <= 0 {
+    every at in 0..habits.size { steps_left(app.rack)[at] == 0 }
+  }
+
+  prove if steps_left(app.rack).sum() <= 0 { counted_under(app.rack, habits) == least }
+  proof_only(counted_under(app.rack, habits).sum() <= goal)
 }
