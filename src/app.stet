@@ -62,19 +62,23 @@ pub fn App.take_reading(edit self, draws: [Watts]) {
   }
 }
 
+// Each device counts as drawing what it reported, or else the limit that it had before, and those
+// draws have had exactly one decision.
+pub spec fn App.has_decided_on(self, reports: [Watts?], before: Rack) -> Bool {
+  @rack.devices.size == reports.size == before.devices.size
+    and every at in 0..reports.size {
+      @rack.devices[at].draw == (reports[at] else before.devices[at].limit)
+    }
+    and @decision is some(made)
+    and (@rack, made) == arbitrated(before, @rack.devices.map(device => device.draw))
+}
+
 // Takes a reading that may leave devices out. Each of those is assumed to draw all that it's
 // allowed, so that the rest of the rack stays protected.
 pub fn App.take_reports(edit self, reports: [Watts?]) {
   require reports.size == @rack.devices.size
 
-  // Each device counts as drawing what it reported, or else the limit that it had.
-  claim @rack.devices.size == reports.size and every at in 0..reports.size {
-    @rack.devices[at].draw == (reports[at] else (old @rack).devices[at].limit)
-  }
-
-  // Those draws get exactly one decision, which doesn't disturb the operator.
-  claim @decision is some(made)
-    and (@rack, made) == arbitrated(old @rack, @rack.devices.map(device => device.draw))
+  claim @has_decided_on(reports, old @rack)
   claim is_same_place(self, old self)
 
   // There's a warning if, and only if, a device was left out.

@@ -1,7 +1,7 @@
 // Real devices, by way of a folder. The site's own collector replaces the file `readings` there,
 // and applies the limits that it finds in the file `limits`.
 import io
-import ./app { App }
+import ./app { App, is_same_place }
 import ./rack { Rack }
 import ./watt_lines
 
@@ -15,6 +15,12 @@ pub type Feed { last_used: io.Stat?, used_at: Duration = 0s }
 // Carries on from the limits of an earlier run, so that a restart doesn't release them all at once.
 // A reading that's already there is of unknown age, so it's never used.
 pub fn start(folder: Path, edit rack: Rack) -> Feed {
+  // Saved limits are overwritten only once they have been understood, and by the ones in force.
+  claim before io.save(_, _, _) { watt_lines.parse returned _ }
+  claim if succeeds {
+    any io.save(_, saved, _) returned _ { saved == watt_lines.format_limits(rack).bytes }
+  }
+
   saved = io.read_text("{folder}/limits") catch io.Error { reason: :missing, .. } { "" }
   rack.resume(watt_lines.parse(saved, rack))
   io.save("{folder}/limits", watt_lines.format_limits(rack))
@@ -23,6 +29,32 @@ pub fn start(folder: Path, edit rack: Rack) -> Feed {
 
 // Makes a decision if there's a new reading. `now` is the time since the screen appeared.
 pub fn Feed.poll(edit self, folder: Path, edit app: App, now: Duration) {
+  // Nothing that happens to the files disturbs the operator.
+  claim is_same_place(app, old app)
+
+  // A version of the file that has had its decision never gets another.
+  claim App.take_reports.calls.size <= 1 and io.save.calls.size <= 1
+  claim before io.save(_, _, _) {
+    last io.File.stat returned version and version != old @last_used
+  }
+
+  claim not io.save returned _
+    or (@used_at == now and last io.File.stat returned version and @last_used == version)
+
+  // What's saved is the decision on what was read, and a decision that isn't saved changes nothing.
+  claim after watt_lines.parse(_, _) returned _ { io.save called }
+  claim every io.save(_, saved, _) returned _ { saved == watt_lines.format_limits(app.rack).bytes }
+  claim not io.save returned _
+    or (last watt_lines.parse returned reports and app.has_decided_on(reports, (old app).rack))
+  claim io.save returned _
+    or (self == old self
+      and app.rack == (old app).rack
+      and app.decision == (old app).decision
+      and app.changes == (old app).changes)
+
+  // The operator is warned after 10 s with no decision.
+  claim if now - @used_at >= 10s { app.warning.starts_with("Not arbitrating") }
+
   @use_new_reading(folder, edit app, now) catch e {
     app.warning = match e {
       io.Error(reason) => "Not arbitrating: {reason}"

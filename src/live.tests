@@ -143,3 +143,47 @@ test "after a power cut during a save, a restart finds the old limits or the new
   resumed = limits(started().app.rack)
   expect resumed == [400, 400, 350] or resumed == [400, 400, 300]
 }
+
+test "whichever call of the disk fails, the retry leaves the device one step down and no more" {
+  var arbiter = started()
+  io.save("live/readings", overloaded)
+  Fs.failing_calls = [each(0..24)]
+  for _ in 0..3 { arbiter.poll() }
+  expect saved() == "a 400\nb 400\nc 350\n" and limits(arbiter.app.rack) == [400, 400, 350]
+  expect arbiter.app.changes.size == 1
+
+  // A warning about the failure may stay until the next reading.
+  Fs.failing_calls = []
+  arbiter.receive(overloaded)
+  expect saved() == "a 400\nb 400\nc 300\n" and arbiter.app.warning == ""
+}
+
+test "a limits file that can't be read isn't taken for a missing one" {
+  io.make_folders("live")
+  io.save("live/limits", [0xff])
+  expect started() fails io.Error { reason: :not_utf8, .. }
+  expect io.read("live/limits") == [0xff]
+}
+
+test "an empty or blank file isn't a reading, and doesn't put off the warning" {
+  var arbiter = started()
+  arbiter.receive(each("", "\n", " \r\n"), 10s)
+  expect arbiter.app.decision is none and saved() == "a 400\nb 400\nc 400\n"
+  expect arbiter.app.warning == "Not arbitrating: no new reading for 10 s"
+}
+
+test "a reading is refused whole, and the next good one is used" {
+  var arbiter = started()
+  arbiter.receive(overloaded + each("z 1\n", "a 1\n", "c\n", "c 1"))
+  expect arbiter.app.warning.starts_with("Not arbitrating: in readings, line 4")
+  expect saved() == "a 400\nb 400\nc 400\n"
+  arbiter.receive(overloaded)
+  expect saved() == "a 400\nb 400\nc 350\n" and arbiter.app.warning == ""
+}
+
+test "readings that aren't in a plain file aren't opened" {
+  var arbiter = started()
+  io.make_folders("live/readings")
+  arbiter.poll()
+  expect arbiter.app.warning == "Not arbitrating: {io.error("live/readings", :not_file)}"
+}

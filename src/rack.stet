@@ -61,6 +61,17 @@ pub fn Rack.new(policy: Policy, take devices: List<Device>) -> Rack { Rack { pol
 pub fn Rack.resume(edit self, limits: [Watts?]) {
   require limits.size == @devices.size
 
+  claim @policy == old @policy and @devices.size == limits.size
+  claim every at in 0..limits.size { is_same_device(@devices[at], (old @devices)[at]) }
+  claim every at, device in @devices {
+    match limits[at] {
+      none => device.limit == (old @devices)[at].limit
+      some(saved) if saved < device.minimum => device.limit == device.minimum
+      some(saved) if saved > device.maximum => device.limit == device.maximum
+      some(saved) => device.limit == saved
+    }
+  }
+
   for at, saved in limits {
     edit device = @devices[at]
     if saved is some(limit) { device.limit = limit.clamp(device.minimum, device.maximum) }

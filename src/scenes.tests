@@ -1,0 +1,112 @@
+// These tests run main on a simulated machine, and play both its collector and its operator.
+import extra/tui
+import server/scenarios { HostProcess, becomes_true, read_file, start_command, wait, write_file }
+import ./main
+
+with scenarios
+
+const small_rack = `
+  {"cap": 1000, "step": 50, "margin": 100, "devices": [
+    {"name": "storage", "minimum": 100, "maximum": 400},
+    {"name": "gpu1", "minimum": 100, "maximum": 400},
+    {"name": "gpu7", "minimum": 100, "maximum": 400}]}
+  `
+
+const overloaded = "storage 400\ngpu1 400\ngpu7 400\n"
+const shift_up = "\x1b[1;2A"
+
+// The folder has a reading left over from before the start.
+fn on_machine(scene: fn()) {
+  files = [("rack.json", small_rack.bytes), ("live/readings", overloaded.bytes)]
+  scenarios.run(main.main, autostart: false, files: files, scene)
+}
+
+fn start_live(options: Str = "") -> HostProcess {
+  arbiter = start_command("rack.json --live live {options}", has_terminal: true)
+  expect comes_to_show(arbiter, "waiting for a reading")
+  arbiter
+}
+
+fn shows(arbiter: HostProcess, text: Str) -> Bool {
+  var pane = tui.Pane.new(80, 24, 0)
+  _ = pane.push(arbiter.terminal_output().bytes)
+  pane.frame(0).text().contains(text)
+}
+
+fn comes_to_show(arbiter: HostProcess, text: Str) -> Bool {
+  becomes_true(1s, () => shows(arbiter, text))
+}
+
+test "the warning comes 10 s after the start or the last reading, and goes with the next" {
+  on_machine(() => {
+    arbiter = start_live()
+    for limit in [400, 350] {
+      wait(9s)
+      expect not shows(arbiter, "Not arbitrating")
+      wait(1.5s)
+      expect shows(arbiter, "Not arbitrating: no new reading for 10 s")
+      expect read_file("live/limits") == "storage 400\ngpu1 400\ngpu7 {limit}\n"
+      write_file("live/readings", overloaded)
+      expect comes_to_show(arbiter, "from {limit} to {limit - 50} W")
+      expect not shows(arbiter, "Not arbitrating")
+    }
+  })
+}
+
+test "a name can be typed, and its device moved, while live readings come" {
+  on_machine(() => {
+    arbiter = start_live()
+    arbiter.type_text("gp")
+    expect comes_to_show(arbiter, "Find: gp ")
+    write_file("live/readings", overloaded)
+    expect comes_to_show(arbiter, "throttled gpu7") and shows(arbiter, "Find: gp ")
+    arbiter.type_text("u7{shift_up}")
+    expect comes_to_show(arbiter, "2 gpu7")
+
+    // The collector still lists the devices in the old order.
+    write_file("live/readings", "storage 400\ngpu1 400\ngpu7 100\n")
+    expect comes_to_show(arbiter, "900 of 1000 W")
+    write_file("live/readings", "storage 600\ngpu1 400\ngpu7 100\n")
+    expect comes_to_show(arbiter, "throttled gpu1")
+    expect read_file("live/limits") == "storage 400\ngpu7 350\ngpu1 350\n"
+    expect read_file("rack.json") == small_rack
+  })
+}
+
+test "a letter right after Esc starts a new search" {
+  on_machine(() => {
+    arbiter = start_live()
+    arbiter.type_text("gpu\x1bstor")
+    expect comes_to_show(arbiter, "Find: stor ")
+  })
+}
+
+test "it looks for a reading every 250 ms, or as often as it's told" {
+  (option, interval) = each(("", 250ms), ("--every 2s", 2s))
+  on_machine(() => {
+    arbiter = start_live(option)
+    write_file("live/readings", overloaded)
+    expect becomes_true(interval + 100ms, () => shows(arbiter, "to 350 W"))
+    write_file("live/readings", overloaded)
+    wait(interval / 2)
+    expect not shows(arbiter, "to 300 W")
+    wait(interval * 3 / 4)
+    expect shows(arbiter, "to 300 W")
+  })
+}
+
+test "a second arbiter is kept out until the first is gone, and then carries on from it" {
+  on_machine(() => {
+    first = start_live()
+    write_file("live/readings", overloaded)
+    expect comes_to_show(first, "throttled gpu7")
+    second = start_command("rack.json --live live", has_terminal: true)
+    expect second.wait_for_exit(1s) == 1
+
+    first.signal(:kill)
+    third = start_live()
+    expect read_file("live/limits") == "storage 400\ngpu1 400\ngpu7 350\n"
+    write_file("live/readings", overloaded)
+    expect comes_to_show(third, "throttled gpu7 from 350 to 300 W")
+  })
+}
