@@ -27,15 +27,41 @@ pub Problem is Shown {
   }
 }
 
-// A name has to be told apart from others on the screen, and to fit on a line of a file.
+// A name has to be told apart from others on the screen, and to fit on a line of a file. A byte
+// order mark can't be seen, and would be dropped from the start of the file.
 fn is_valid_name(name: Str) -> Bool {
   not name.is_empty()
     and unicode.trim(name) == name
-    and not name.chars.any(char => char is '\t' | '\n' or char.is_unsafe_to_print())
+    and not name.chars.any(char => char is '\t' | '\n' | '\u{feff}' or char.is_unsafe_to_print())
+}
+
+spec fn RackFile.describes(self, rack: Rack) -> Bool {
+  (rack.policy.cap, rack.policy.step, rack.policy.margin) == (@cap, @step, @margin)
+    and rack.devices.size == @devices.size
+    and every at, device in rack.devices { @devices[at].describes(device) }
+}
+
+spec fn DeviceEntry.describes(self, device: Device) -> Bool {
+  (device.name, device.minimum, device.maximum, device.limit)
+    == (@name, @minimum, @maximum, @maximum)
 }
 
 // The devices are listed in order of priority, with the highest first. They start unthrottled.
 pub fn parse(contents: [u8]) -> Rack {
+  // The rack is the one in the file.
+  claim if succeeds {
+    any json.decode_strict<RackFile>(source, _, _) returned file {
+      source == contents and file.describes(result)
+    }
+  }
+
+  // Readings and limits go by name, so no two devices may share one.
+  claim if succeeds {
+    not result.devices.is_empty() and every at, device in result.devices {
+      every earlier in 0..at { result.devices[earlier].name != device.name }
+    }
+  }
+
   file = json.decode_strict<RackFile>(contents) catch e { fail Problem.malformed(e) }
   policy = Policy.new(file.cap, file.step, file.margin) catch e { fail Problem.bad_policy(e) }
   if file.devices.is_empty() { fail Problem.no_devices }

@@ -1,3 +1,5 @@
+import ./watt_lines
+
 const example: [u8] = embed "../examples/lab.json"
 
 const valid = `
@@ -32,11 +34,37 @@ test "watts are whole, and in range" {
 
 test "a misspelled field is refused" { expect complaint("margin", "margn").contains("marg") }
 
+test "an unknown or repeated field is refused, even if all that's needed is there" {
+  expect complaint(`"cap"`, `"reserve": 50, "cap"`).ends_with("isn't allowed here")
+  expect complaint(`"name": "storage"`, `"name": "storage", "priority": 2`)
+    .ends_with("isn't allowed here")
+  expect complaint(`"step"`, `"cap": 90000, "step"`).contains("cap")
+}
+
 test "each device needs a range, and a name of its own" {
   expect complaint("150", "701").contains("is above its maximum")
   expect complaint("gpu 7", "storage") == "two devices are named storage"
   expect complaint("gpu 7", each("", " gpu", "gpu ", `a\nb`, `a\rb`, `a\tb`, `\u001b[2J`))
     .starts_with("the name")
+}
+
+// At the start of the limits file, the mark would be dropped, and the next run wouldn't start.
+test "a name with a byte order mark is refused" {
+  expect complaint("storage", `\ufeffstorage`).starts_with("the name")
+}
+
+fn expect_limits_to_read_back(name: Text) {
+  rack = parse(valid.replace(`"storage"`, json.encode(name))) catch _ { return }
+  expect watt_lines.parse(watt_lines.format_limits(rack), rack) == [300, 700]
+}
+
+test "any name that's accepted can be read back from the limits" (name: Text) {
+  expect_limits_to_read_back(name)
+}
+
+test "so can one with an unusual character at either end or inside" {
+  odd = each("7", " ", "#", "é", "\u{a0}", "\u{85}", "\u{b}", "\u{200b}", "\u{2028}", "\u{feff}")
+  expect_limits_to_read_back(each("{odd}a", "a{odd}", "a{odd}b", "a {odd}", "{odd}"))
 }
 
 expect parse(`{"cap": 1, "step": 1, "margin": 1, "devices": []}`) fails :no_devices

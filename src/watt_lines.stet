@@ -15,8 +15,31 @@ pub BadLine is Shown {
   fn text(self) -> LogLine { "line {@number} {@fault.message}" }
 }
 
+spec fn says(line: Str, name: Str, watts: Int) -> Bool {
+  parse_line(line) is some((named, number)) and named == name and number == watts
+}
+
 // Returns the watts of each device in the rack's order, or none for one that has no line.
 pub fn parse(text: Str, rack: Rack) -> List<Watts?> {
+  // Each line's watts go to the device that it names, and a device gets no others.
+  claim if succeeds { result.size == rack.devices.size }
+  claim if succeeds {
+    every at, device in rack.devices {
+      if result[at] is some(watts) {
+        any line in text.lines() { says(line, device.name, watts) }
+      }
+    }
+  }
+
+  // No line is skipped, unless it's blank.
+  claim if succeeds {
+    every line in text.lines() {
+      line.is_blank() or any at, device in rack.devices {
+        result[at] is some(watts) and says(line, device.name, watts)
+      }
+    }
+  }
+
   lines = text.lines()
   if not text.is_empty() and not text.ends_with("\n") {
     fail BadLine { number: lines.size, fault: :unfinished }
