@@ -148,7 +148,8 @@ fn draw_meter(edit frame: Frame, device: Device, style: Style) {
     if watts < device.draw {
       frame.put(column, 0, "■", if device.is_throttled() { style } else { good })
     } else {
-      frame.put(column, 0, if watts < device.limit { "·" } else { "×" }, muted)
+      is_taken_away = device.is_throttled() and watts >= device.limit
+      frame.put(column, 0, if is_taken_away { "×" } else { "·" }, muted)
     }
   }
 }

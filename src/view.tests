@@ -55,6 +55,75 @@ test "it says so when throttling can't help" {
   expect app.changes.map(change => Int(change.to)) == [100, 150, 200]
 }
 
+// Returns the color of the first piece of the screen that has this text.
+fn color_of(edit app: App, text: Str) -> tui.Color? {
+  var session = ui.Session.new((80, 24))
+  for row in render(edit session, edit app).runs() {
+    if row.first_where(run => run.text.contains(text)) is some(run) { return run.style.color }
+  }
+
+  none
+}
+
+test "being over the cap is red, holding a device back is yellow, and all else is green" {
+  var app = App.new(rack_of(["gpu1"], cap: 300))
+  for (draw, status, color) in [
+    (300, "0 W spare", tui.Color.green),
+    (301, "OVER by 1 W, throttling", :red),
+    (200, "100 W spare, holding", :yellow),
+    (199, "101 W spare, releasing", :green),
+  ] {
+    app.take_reading([draw])
+    expect color_of(edit app, status) == color and color_of(edit app, "{draw} of 300 W") == color
+  }
+}
+
+test "a rack with nothing left to throttle, a warning and a failed search are red" {
+  var app = App.new(rack_of(["gpu1"], cap: 90))
+  app.take_reading([100])
+  app.warning = "Not arbitrating"
+  app.search("z")
+  text =
+    each("OVER by 10 W, and nothing is left to throttle", "Not arbitrating", "no device matches")
+  expect color_of(edit app, text) == :red
+}
+
+test "a device is yellow while it's throttled, and red at its minimum" {
+  var app = App.new(rack_of(["a", "b"], cap: 90))
+  for _ in 0..5 { app.take_reading([100, 400]) }
+  expect screen(edit app).contains("2 b 400 150 100 400 throttled ■")
+  expect screen(edit app).contains("1 a 100 400 100 400 ■")
+  expect color_of(edit app, "throttled") == :yellow
+  app.take_reading([100, 400])
+  expect color_of(edit app, "at minimum") == :red
+}
+
+// Returns the bar of a rack's only device. The name leaves it 32 columns.
+fn bar(maximum: rack.Watts, limit: rack.Watts, draw: rack.Watts) -> Text {
+  device = Device.new("storage", 0, maximum) else panic("the range is valid")
+  var alone = rack.Rack.new(rack.Policy.new(1000, 1000, 1000), [device])
+  alone.resume([limit])
+  var app = App.new(alone)
+  app.take_reading([draw])
+  screen(edit app).lines()[4].cut_last(' ').1 else ""
+}
+
+test "a bar shows the draw, the rest of the limit and what has been taken away" {
+  expect bar(320, 240, 100) == "■".repeat(10) + "·".repeat(14) + "×".repeat(8)
+  expect bar(320, 320, 0) == "·".repeat(32)
+  expect bar(320, 320, 320) == "■".repeat(32)
+  expect bar(320, 0, 0) == "×".repeat(32)
+}
+
+test "a bar shows a draw that's over the limit" {
+  expect bar(320, 100, 200) == "■".repeat(20) + "×".repeat(12)
+  expect bar(320, 100, 900) == "■".repeat(32)
+}
+
+test "nothing has been taken from a device whose maximum is 0" {
+  expect bar(0, 0, 0) == "·".repeat(32)
+}
+
 test "a long warning wraps, and leaves room for the table" {
   var app = lab()
   app.warning = "{"word ".repeat(20)}cause {"word ".repeat(900)}"
