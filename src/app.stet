@@ -100,6 +100,8 @@ pub fn App.take_reports(edit self, reports: [Watts?]) {
 }
 
 pub fn App.select(edit self, position: Size) {
+  claim @selected == position and @query.is_empty() and @matches.is_empty()
+
   @jump_to(position)
   @end_search()
 }
@@ -157,6 +159,9 @@ pub fn App.move_selected(edit self, direction: Direction) {
   claim every at in 0..@rack.devices.size {
     if at != @selected and at != old @selected { @rack.devices[at] == (old @rack).devices[at] }
   }
+
+  // A move ends the search, whose positions would otherwise point to the wrong devices.
+  claim @matches.is_empty()
 
   if @has_failed_search() { return }
   @end_search()

@@ -25,3 +25,13 @@ test "a job stays with its device when the order changes" {
   after = simulation.next_reading(lab)
   expect (after[4] - before[3]).abs() <= 10 and (after[3] - before[4]).abs() <= 24
 }
+
+test "a device of any range is simulated within its limit" (a: Watts, b: Watts, seed: Int) {
+  device = Device.new("device", min(a, b), max(a, b)) else panic("the range is valid")
+  var lone = Rack.new(rack.Policy.new(0, 1, 1), [device]), simulation = Simulation.new(seed)
+  for _ in 0..rush_length + lull_length {
+    draws = simulation.next_reading(lone)
+    expect draws[0] <= lone.devices[0].limit
+    _ = lone.arbitrate(draws)
+  }
+}

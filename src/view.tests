@@ -28,6 +28,8 @@ test "no draw is shown before the first reading" {
   shown = screen(edit app)
   expect shown.contains("? of 1000 W waiting for a reading")
   expect shown.contains("1 storage ? 400 100 400")
+  expect shown.contains("step 50 W, release margin 100 W")
+  expect shown.contains("# Device Draw Limit Min Max State")
 }
 
 test "the screen follows the rack over its cap and back" {
@@ -45,6 +47,19 @@ test "the screen follows the rack over its cap and back" {
   back = screen(edit app)
   expect back.contains("450 W spare, releasing")
     and back.contains("released gpu7 from 350 to 400 W")
+}
+
+test "the latest changes come newest first, and give way to the table on a short screen" {
+  var app = lab()
+  for _ in 0..2 { app.take_reading([400, 400, 400]) }
+  app.take_reading([100, 100, 100])
+  app.take_reading([300, 300, 350])
+  expect screen(edit app, size: (80, 20)).contains(
+    "▲ released gpu7 from 300 to 350 W\n▼ throttled gpu7 from 350 to 300 W\n"
+      + "▼ throttled gpu7 from 400 to 350 W\n"
+  )
+
+  expect not screen(edit app, size: (80, 19)).contains("from")
 }
 
 test "it says so when throttling can't help" {
@@ -137,6 +152,15 @@ test "the arrows move the selection" {
   expect app.selected == 1
 }
 
+test "Home, End, the page keys and a click select a device, and end a search" {
+  click_on_row_7 = "\x1b[<0;6;7M\x1b[<0;6;7m"
+  (keys, position) =
+    each(("\x1b[H", 0), ("\x1b[F", 2), ("\x1b[5~", 0), ("\x1b[6~", 2), (click_on_row_7, 2))
+  var app = lab()
+  _ = screen(edit app, "gpu1{keys}")
+  expect app.selected == position and app.query == ""
+}
+
 test "the selected device moves up and down, and stops at each end" {
   (raise, lower) = each((shift_up, shift_down), ("\x15", "\x04"))
   var app = lab()
@@ -182,6 +206,33 @@ test "a few letters jump to a device" {
 test "a whole name jumps to that device, whatever is like it" {
   name = each("gpu1", "gpu-1", "gpu17")
   expect selected_after(name) == name
+}
+
+test "a whole name jumps to that device, whatever it's made of" {
+  odd = ["gpu7", "GPU7", "7 gpu", "gpu 7", "gpu  7", "e", "é", "e\u{301}", "ß", "日本", "!e", "a/e"]
+  var app = App.new(rack_of(odd))
+  position = each(0..odd.size)
+  _ = screen(edit app, odd[position])
+  expect app.selected == position
+}
+
+test "a capital makes the search match case" {
+  expect selected_after("STOR") == "login"
+  var app = App.new(rack_of(["login", "Storage", "storage"]))
+  expect screen(edit app, "st").contains("Find: st 1 of 2")
+  expect screen(edit app, "\rSt").contains("Find: St 1 of 1") and app.selected == 1
+}
+
+test "the letters that match are highlighted" {
+  var app = lab()
+  app.search("tor")
+  expect color_of(edit app, "tor") == :cyan and color_of(edit app, "age") == :usual
+}
+
+test "a search that matched nothing lets devices move again, once it's corrected or cleared" {
+  var app = lab()
+  _ = screen(edit app, "gpu79{each("\x7f", "\r", "\x1b")}{shift_up}")
+  expect names(app.rack) == ["storage", "gpu7", "gpu1"]
 }
 
 test "Backspace corrects a search, and Enter, Esc, an arrow or a move starts a new one" {
