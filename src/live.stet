@@ -29,6 +29,10 @@ pub fn start(folder: Path, edit rack: Rack) -> Feed {
 
 // Makes a decision if there's a new reading. `now` is the time since the screen appeared.
 pub fn Feed.poll(edit self, folder: Path, edit app: App, now: Duration) {
+  // A panic would leave the rack without a decision. The total of the draws can overflow, but only
+  // with billions of devices.
+  claim never panics except [prelude.Slice.sum]
+
   // Nothing that happens to the files disturbs the operator.
   claim is_same_place(app, old app)
 
