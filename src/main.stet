@@ -77,6 +77,8 @@ fn run_on_screen(take state: State, interval: Duration) -> ui.Ending {
 
 fn run_live(take rack: Rack, folder: Path, interval: Duration) -> ui.Ending {
   // Two arbiters would each overwrite the other's limits.
+  claim before live.start(_, _) { io.lock returned _ }
+
   _lock = io.lock("{folder}/", 0s) catch e {
     if e.reason is :busy {
       fail Failure { message: "another arbiter is using that folder" }
