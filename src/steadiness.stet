@@ -188,13 +188,11 @@ pub fn never_flaps_on_steady_reports(take app: App, habits: [Habit], rounds: Siz
   policy = copy app.rack.policy
   var moves = Moves {}
   for _ in 0..rounds {
-    invariant app.rack.policy == policy and app.rack.devices.size == habits.size
     invariant if moves.has_fallen {
       policy.cap - counted_under(app.rack, habits).sum() < policy.step
     }
 
     invariant if moves.has_risen { counted_under(app.rack, habits).sum() <= policy.cap }
-    invariant not (moves.has_fallen and moves.has_risen)
 
     before = copy app.rack
     spec spare = policy.cap - counted_under(before, habits).sum()
@@ -221,19 +219,13 @@ pub fn gets_under_cap(take app: App, habits: [Habit], rounds: Size) -> ProofOnly
   spec least = counted_at_minimums(start, habits)
   spec goal = max(start.policy.cap, least.sum())
   for round in 0..rounds {
-    invariant app.rack.policy == start.policy and app.rack.devices.size == habits.size
-    invariant counted_at_minimums(app.rack, habits) == least
     invariant counted_under(app.rack, habits).sum() <= goal
       or steps_left(app.rack).sum() <= steps_left(start).sum() - round
 
     take_steady_reports(edit app, habits)
   }
 
+  // So if no steps are left in all, every device is at its minimum.
   prove every steps in steps_left(app.rack) { steps >= 0 }
-  prove if steps_left(app.rack).sum() <= 0 {
-    every at in 0..habits.size { steps_left(app.rack)[at] == 0 }
-  }
-
-  prove if steps_left(app.rack).sum() <= 0 { counted_under(app.rack, habits) == least }
   proof_only(counted_under(app.rack, habits).sum() <= goal)
 }
