@@ -144,6 +144,23 @@ test "after a power cut during a save, a restart finds the old limits or the new
   expect resumed == [400, 400, 350] or resumed == [400, 400, 300]
 }
 
+test "the limits of an earlier run outlast a power cut during or after a start" {
+  var arbiter = started()
+  arbiter.receive(overloaded)
+  Disk.power_loss_after = each(0..12)
+  _ = started() catch _ { arbiter }
+  Disk.restart(each(0..10))
+  expect limits(started().app.rack) == [400, 400, 350]
+}
+
+test "a reading that isn't UTF-8 is refused with a warning" {
+  var arbiter = started()
+  io.save("live/readings", concat(["a 400\nb", [0xff], " 400\n"]))
+  arbiter.poll()
+  expect arbiter.app.warning.starts_with("Not arbitrating: in readings, line 2")
+  expect arbiter.app.decision is none
+}
+
 test "whichever call of the disk fails, the retry leaves the device one step down and no more" {
   var arbiter = started()
   io.save("live/readings", overloaded)

@@ -44,8 +44,10 @@ test "an unknown or repeated field is refused, even if all that's needed is ther
 test "each device needs a range, and a name of its own" {
   expect complaint("150", "701").contains("is above its maximum")
   expect complaint("gpu 7", "storage") == "two devices are named storage"
-  expect complaint("gpu 7", each("", " gpu", "gpu ", `a\nb`, `a\rb`, `a\tb`, `\u001b[2J`))
-    .starts_with("the name")
+  expect complaint(
+    "gpu 7",
+    each("", " gpu", "gpu ", "gpu\u{a0}", `a\nb`, `a\rb`, `a\tb`, `\u001b[2J`),
+  ).starts_with("the name")
 }
 
 // At the start of the limits file, the mark would be dropped, and the next run wouldn't start.

@@ -85,13 +85,13 @@ test "it looks for a reading every 250 ms, or as often as it's told" {
   (option, interval) = each(("", 250ms), ("--every 2s", 2s))
   on_machine(() => {
     arbiter = start_live(option)
-    write_file("live/readings", overloaded)
-    expect becomes_true(interval + 100ms, () => shows(arbiter, "to 350 W"))
-    write_file("live/readings", overloaded)
-    wait(interval / 2)
-    expect not shows(arbiter, "to 300 W")
-    wait(interval * 3 / 4)
-    expect shows(arbiter, "to 300 W")
+    for _ in 0..50 {
+      write_file("live/readings", overloaded)
+      wait(interval / 5)
+    }
+
+    // That was ten intervals, and each look took one step.
+    expect read_file("live/limits") == "storage 400\ngpu1 200\ngpu7 100\n"
   })
 }
 

@@ -109,6 +109,7 @@ test "a device is yellow while it's throttled, and red at its minimum" {
   expect screen(edit app).contains("2 b 400 150 100 400 throttled ■")
   expect screen(edit app).contains("1 a 100 400 100 400 ■")
   expect color_of(edit app, "throttled") == :yellow
+  expect color_of(edit app, "■") == :green and color_of(edit app, "■".repeat(20)) == :yellow
   app.take_reading([100, 400])
   expect color_of(edit app, "at minimum") == :red
 }
@@ -247,6 +248,18 @@ test "Tab goes round the matches" {
   expect selected_after("\t") == "login"
 }
 
+test "every match is counted, and Tab reaches the last" {
+  many = List.filled_by(300, at => "node{at}")
+  var app = App.new(rack_of(many.map(name => name[..])))
+  expect screen(edit app, "node{"\t".repeat(299)}").contains("Find: node 300 of 300")
+  expect app.selected == 299
+}
+
+test "a paste adds to what has been typed" {
+  var app = lab()
+  expect screen(edit app, "g\x1b[200~pu7\x1b[201~").contains("Find: gpu7 1 of 1")
+}
+
 test "nothing moves after a name that matches no device" {
   var app = lab()
   expect screen(edit app, "gpu9{shift_up}").contains("Find: gpu9 no device matches")
@@ -294,4 +307,10 @@ test "no keys change a limit, lose a device or highlight the wrong one" (keys: L
     expect app.rack.devices.map(device => (device.name, Int(device.limit))).sorted()
       == [("gpu1", 400), ("gpu7", 350), ("storage", 400)]
   }
+}
+
+test "no keys hide a warning" (keys: List<Keystroke>) {
+  var app = lab()
+  app.warning = "Not arbitrating"
+  expect screen(edit app, keys.map(key => key.bytes).join("")).contains("Not arbitrating")
 }
