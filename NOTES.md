@@ -11,22 +11,25 @@
 2. Over the cap, the lowest-priority device that still has power to give up is throttled. Nothing is throttled otherwise.
 3. One decision changes one device, by one step at most, in whole watts.
 4. Power is given back only when the headroom exceeds the release margin, and giving it back doesn't push a steady load over the cap.
-5. On a steady reading or a steady load, no device flaps between two levels.
+5. On a steady reading or a steady load, no device flaps between two levels, even if some are left out of the readings.
 6. The same readings, limits and priorities always give the same decision.
 7. Moving a device changes only its place in the order, and it's the selected device that moves.
+8. A steady load ends up under the cap, unless the minimums don't allow it.
+9. A reading gets one decision at most, and never disturbs the operator's selection or search.
 
 ## Other rules
 - A device that draws no more than its minimum has nothing to give up, so it's passed over.
 - The last step to a minimum or a maximum may be a short one.
 - Power goes back to the highest-priority throttled device first.
 - If the rack is over its cap and no device has anything to give up, the minimums win, and the screen says so in red.
-- A device's name is unique, printable and has no space at either end. A rack has at least one device, and an unknown field in its file is refused.
+- A device's name is unique, printable, and has no byte order mark, nor a space at either end. A rack has at least one device, and an unknown field in its file is refused.
 - Typing a device's whole name always selects that device.
 - After a search that matches nothing, the priority keys do nothing until it's corrected or cleared. A move or a new selection ends a search.
 - Devices start at their maximums, unless `limits` has a line for them. A saved limit outside a device's range moves to the nearer end. A `limits` file that's malformed, or names a device that isn't in the rack, stops the program from starting.
 - A `readings` file that's there at the start is of unknown age, and isn't used. Nor is an empty one.
 - A device that a reading leaves out counts as drawing its limit, with a warning.
 - A reading with a malformed line, an unknown or repeated name, or no final newline is refused whole. The limits hold, with a warning, as they do after 10 s with no new reading.
-- A decision that can't be written to `limits` isn't shown as made. It's tried again, with a warning.
+- The 10 s are checked at each look for a reading, so with a long `--every` that warning comes later. A warning about the files stays until the next reading is used, or another warning replaces it.
+- A decision that can't be written to `limits` isn't shown as made. It's tried again, with a warning. If only the last sync of a save fails, the collector may see that decision before the screen does.
 - Only one arbiter can use a folder at a time.
 - The exit code is 0 after Ctrl-Q, 130 after Ctrl-C, 2 for a wrong command line and 1 if it can't start.
