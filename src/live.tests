@@ -204,3 +204,16 @@ test "readings that aren't in a plain file aren't opened" {
   arbiter.poll()
   expect arbiter.app.warning == "Not arbitrating: {io.error("live/readings", :not_file)}"
 }
+
+test "a throttle that the collector has applied isn't taken back because a sync failed" {
+  var arbiter = started()
+  io.save("live/readings", "a 300\nb 320\nc 400\n")
+  Fs.syncs_before_failure = 1
+  arbiter.poll()
+  Fs.syncs_before_failure = none
+  expect saved() == "a 400\nb 400\nc 350\n"
+
+  // That leaves 30 W spare, which is inside the margin.
+  arbiter.receive("a 300\nb 320\nc 350\n")
+  expect saved() == "a 400\nb 400\nc 350\n"
+}
