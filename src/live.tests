@@ -217,3 +217,21 @@ test "a throttle that the collector has applied isn't taken back because a sync 
   arbiter.receive("a 300\nb 320\nc 350\n")
   expect saved() == "a 400\nb 400\nc 350\n"
 }
+
+type Calls = Int where 0 <= it <= 30
+
+// What happens at one look: whether there's a new reading, and which calls of the disk fail.
+data Look { draw: u8?, failing_calls: List<Calls> }
+
+test "whatever fails, the arbiter's limits are the ones that the collector has" (
+  looks: List<Look>,
+) {
+  var arbiter = started()
+  for look in looks {
+    if look.draw is some(draw) { io.save("live/readings", "a 400\nb 400\nc {draw}\n") }
+    Fs.failing_calls = look.failing_calls.map(calls => Int(calls))
+    arbiter.poll()
+    Fs.failing_calls = []
+    expect saved() == watt_lines.format_limits(arbiter.app.rack)
+  }
+}
