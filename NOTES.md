@@ -25,11 +25,11 @@
 - A device's name is unique, printable, and has no byte order mark, nor a space at either end. A rack has at least one device, and an unknown field in its file is refused.
 - Typing a device's whole name always selects that device.
 - After a search that matches nothing, the priority keys do nothing until it's corrected or cleared. A move or a new selection ends a search.
-- Devices start at their maximums, unless `limits` has a line for them. A saved limit outside a device's range moves to the nearer end. A `limits` file that's malformed, or names a device that isn't in the rack, stops the program from starting.
+- Devices start at their maximums, unless `limits` has a line for them. A saved limit outside a device's range moves to the nearer end. A `limits` file that's a link, is malformed, or names a device that isn't in the rack, stops the program from starting.
 - A `readings` file that's there at the start is of unknown age, and isn't used. Nor is an empty one.
 - A device that a reading leaves out counts as drawing its limit, with a warning.
 - A reading with a malformed line, an unknown or repeated name, or no final newline is refused whole. The limits hold, with a warning, as they do after 10 s with no new reading.
 - The 10 s are checked at each look for a reading, so with a long `--every` that warning comes later. A warning about the files stays until the next reading is used, or another warning replaces it.
-- A decision that can't be written to `limits` isn't shown as made. It's tried again, with a warning. If only the last sync of a save fails, the collector may see that decision before the screen does.
+- A decision that can't be written to `limits` isn't shown as made. It's tried again, with a warning. One that's written but can't be synced counts, with a warning that a power cut may undo it.
 - Only one arbiter can use a folder at a time.
 - The exit code is 0 after Ctrl-Q, 130 after Ctrl-C, 2 for a wrong command line and 1 if it can't start.

@@ -21,6 +21,9 @@ pub fn start(folder: Path, edit rack: Rack) -> Feed {
     any io.save(_, saved, _) returned _ { saved == watt_lines.format_limits(rack).bytes }
   }
 
+  // A decision would replace a link, and leave the file that it leads to out of date.
+  if io.stat_no_follow("{folder}/limits")?.kind == :link { fail io.error("{folder}/limits", :link) }
+
   saved = io.read_text("{folder}/limits") catch io.Error { reason: :missing, .. } { "" }
   rack.resume(watt_lines.parse(saved, rack))
   io.save("{folder}/limits", watt_lines.format_limits(rack))
@@ -37,20 +40,22 @@ pub fn Feed.poll(edit self, folder: Path, edit app: App, now: Duration) {
   claim is_same_place(app, old app)
 
   // A version of the file that has had its decision never gets another.
-  claim App.take_reports.calls.size <= 1 and io.save.calls.size <= 1
-  claim before io.save(_, _, _) {
+  claim App.take_reports.calls.size <= 1 and io.rename.calls.size <= 1
+  claim before io.rename(_, _, _) {
     last io.File.stat returned version and version != old @last_used
   }
 
-  claim not io.save returned _
+  claim not io.rename returned _
     or (@used_at == now and last io.File.stat returned version and @last_used == version)
 
-  // What's saved is the decision on what was read, and a decision that isn't saved changes nothing.
-  claim after watt_lines.parse(_, _) returned _ { io.save called }
-  claim every io.save(_, saved, _) returned _ { saved == watt_lines.format_limits(app.rack).bytes }
-  claim not io.save returned _
+  // What's sent is the decision on what was read, and a decision that isn't sent changes nothing.
+  claim after watt_lines.parse(_, _) returned _ { send_limits called }
+  claim not io.rename returned _
+    or (last io.stage(_, sent, _, _) returned _
+      and sent == watt_lines.format_limits(app.rack).bytes)
+  claim not io.rename returned _
     or (last watt_lines.parse returned reports and app.has_decided_on(reports, (old app).rack))
-  claim io.save returned _
+  claim io.rename returned _
     or (self == old self
       and app.rack == (old app).rack
       and app.decision == (old app).decision
@@ -88,10 +93,22 @@ fn Feed.use_new_reading(edit self, folder: Path, edit app: App, now: Duration) {
   // A file that's being rewritten in place is empty for a moment.
   if text.is_blank() { return }
 
-  // The decision counts only once it's saved, so the screen never shows a limit that wasn't sent.
+  // The decision counts exactly when it's sent, so the next one starts from what the collector has.
   var next = copy app
   next.take_reports(watt_lines.parse(text, app.rack))
-  io.save("{folder}/limits", watt_lines.format_limits(next.rack))
+  send_limits(folder, next.rack)
   app = next
   (@last_used, @used_at) = (version, now)
+
+  io.sync(folder) catch e { app.warning = "A power cut may undo the latest limits: {e}" }
+}
+
+// Replaces the file `limits`, and leaves the folder to be synced. If this fails, the file is as it
+// was. That isn't so of io.save, whose last sync can fail once the new file is in place.
+fn send_limits(folder: Path, rack: Rack) {
+  path: Path = "{folder}/limits"
+  draft: Path = "{folder}/.limits.draft"
+  io.remove(draft, durable: false)
+  io.stage(path, watt_lines.format_limits(rack), at: draft)
+  io.rename(draft, path, durable: false)
 }

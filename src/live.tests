@@ -1,3 +1,4 @@
+import file_details
 import system { FakeDisk }
 import ./samples { limits, rack_of }
 
@@ -164,13 +165,13 @@ test "a reading that isn't UTF-8 is refused with a warning" {
 test "whichever call of the disk fails, the retry leaves the device one step down and no more" {
   var arbiter = started()
   io.save("live/readings", overloaded)
-  Fs.failing_calls = [each(0..24)]
+  Fs.failing_calls = [each(0..40)]
   for _ in 0..3 { arbiter.poll() }
+  Fs.failing_calls = []
   expect saved() == "a 400\nb 400\nc 350\n" and limits(arbiter.app.rack) == [400, 400, 350]
   expect arbiter.app.changes.size == 1
 
   // A warning about the failure may stay until the next reading.
-  Fs.failing_calls = []
   arbiter.receive(overloaded)
   expect saved() == "a 400\nb 400\nc 300\n" and arbiter.app.warning == ""
 }
@@ -208,14 +209,43 @@ test "readings that aren't in a plain file aren't opened" {
 test "a throttle that the collector has applied isn't taken back because a sync failed" {
   var arbiter = started()
   io.save("live/readings", "a 300\nb 320\nc 400\n")
-  Fs.syncs_before_failure = 1
+  Fs.syncs_before_failure = 2  // Only the last sync fails.
   arbiter.poll()
   Fs.syncs_before_failure = none
   expect saved() == "a 400\nb 400\nc 350\n"
+  expect arbiter.app.warning.starts_with("A power cut may undo the latest limits")
 
   // That leaves 30 W spare, which is inside the margin.
   arbiter.receive("a 300\nb 320\nc 350\n")
+  expect saved() == "a 400\nb 400\nc 350\n" and arbiter.app.warning == ""
+}
+
+test "a decision that's shown with no warning outlasts a power cut" {
+  var arbiter = started()
+  arbiter.receive(overloaded)
+  Disk.restart(each(0..10))
   expect saved() == "a 400\nb 400\nc 350\n"
+}
+
+test "a draft that a crash left behind doesn't get in the way" {
+  var arbiter = started()
+  io.save("live/.limits.draft", "a 1")
+  arbiter.receive(overloaded)
+  expect saved() == "a 400\nb 400\nc 350\n" and io.list_names("live") == ["limits", "readings"]
+}
+
+test "a limits file that's removed comes back with the next decision" {
+  var arbiter = started()
+  io.remove("live/limits")
+  arbiter.receive(overloaded)
+  expect saved() == "a 400\nb 400\nc 350\n"
+}
+
+test "a limits file that's a link is refused" {
+  io.make_folders("live")
+  io.save("live/applied", "c 200\n")
+  file_details.make_symlink("applied", "live/limits")
+  expect started() fails io.Error { reason: :link, .. }
 }
 
 type Calls = Int where 0 <= it <= 30
