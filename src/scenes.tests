@@ -1,6 +1,8 @@
 // These tests run main on a simulated machine, and play both its collector and its operator.
 import extra/tui
-import server/scenarios { HostProcess, becomes_true, read_file, start_command, wait, write_file }
+import server/scenarios {
+  HostProcess, becomes_true, main_host, read_file, start_command, wait, write_file,
+}
 import ./main
 
 with scenarios
@@ -108,5 +110,25 @@ test "a second arbiter is kept out until the first is gone, and then carries on 
     expect read_file("live/limits") == "storage 400\ngpu1 400\ngpu7 350\n"
     write_file("live/readings", overloaded)
     expect comes_to_show(third, "throttled gpu7 from 350 to 300 W")
+  })
+}
+
+// A collector may start with a new folder when it restarts.
+fn make_folder_anew(old_name: Path = "old") {
+  main_host().edit_disk(disk => {
+    with Fs = edit disk { expect Fs.rename(:path("live"), :path(old_name)) is :done }
+    disk.folders["live"] = true
+  })
+}
+
+test "a second arbiter is kept out of a folder that has been made anew" {
+  on_machine(() => {
+    first = start_live()
+    make_folder_anew()
+    wait(1s)
+    write_file("live/readings", overloaded)
+    expect comes_to_show(first, "throttled gpu7")
+    second = start_command("rack.json --live live", has_terminal: true)
+    expect second.wait_for_exit(1s) == 1
   })
 }
