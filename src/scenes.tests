@@ -132,3 +132,30 @@ test "a second arbiter is kept out of a folder that has been made anew" {
     expect second.wait_for_exit(1s) == 1
   })
 }
+
+type Event = start_one | kill_newest | new_folder | new_folder_and_start_one
+type Events = List<Event> where it.size <= 6
+
+test "whatever comes and goes, a reading is decided on by exactly one arbiter" (events: Events) {
+  on_machine(() => {
+    var running: List<HostProcess> = [start_live()]
+    for round, event in events {
+      if event is :new_folder | :new_folder_and_start_one { make_folder_anew("./old{round}") }
+      if event is :start_one | :new_folder_and_start_one {
+        running.push(start_command("rack.json --live live", has_terminal: true))
+      }
+
+      if event is :kill_newest and running.size > 1 and running.pop() is some(newest) {
+        newest.signal(:kill)
+      }
+
+      wait(600ms)
+      running.retain(arbiter => arbiter.exit_code() is none)
+
+      // Each reading has a total of its own, which an arbiter shows once it has decided.
+      write_file("live/readings", "storage {400 + round}\ngpu1 400\ngpu7 400\n")
+      wait(600ms)
+      expect running.count(arbiter => shows(arbiter, "{1200 + round} of 1000 W")) == 1
+    }
+  })
+}
