@@ -31,5 +31,5 @@
 - A reading with a malformed line, an unknown or repeated name, or no final newline is refused whole. The limits hold, with a warning, as they do after 10 s with no new reading.
 - The 10 s are checked at each look for a reading, so with a long `--every` that warning comes later. A warning about the files stays until the next reading is used, or another warning replaces it.
 - A decision that can't be written to `limits` isn't shown as made. It's tried again, with a warning. One that's written but can't be synced counts, with a warning that a power cut may undo it.
-- Only one arbiter can use a folder at a time.
+- Only one arbiter can use a folder at a time. If the folder is made anew, the arbiter starts over in it at its next look, with the limits that it finds there, or else its own. If another arbiter got there first, it waits with a warning.
 - The exit code is 0 after Ctrl-Q, 130 after Ctrl-C, 2 for a wrong command line and 1 if it can't start.

@@ -24,13 +24,22 @@ pub type App {
   pub warning: Text = "",
 }
   claim @selected < @rack.devices.size
-  // Only a reading or a move changes the rack. Searching and selecting never do.
-  claim every pub method except [take_reading, take_reports, move_selected] { @rack == old @rack }
+  // Only saved limits, a reading or a move change the rack. Searching and selecting never do.
+  claim every pub method except [resume, take_reading, take_reports, move_selected] {
+    @rack == old @rack
+  }
 
 pub fn App.new(take rack: Rack) -> App {
   require not rack.devices.is_empty()
 
   App { rack }
+}
+
+// Carries on from the limits that a new folder holds.
+pub fn App.resume(edit self, limits: [Watts?]) {
+  require limits.size == @rack.devices.size
+
+  @rack.resume(limits)
 }
 
 // The rack after one decision on these draws, and that decision.

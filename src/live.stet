@@ -8,13 +8,99 @@ import ./watt_lines
 // With no new reading for this long, the operator is warned.
 const quiet_time = 10s
 
+// The folder, which only one arbiter may use at a time, since two would each overwrite the other's
+// limits.
+pub type LockedFolder { path: Path, feed: Feed }
+
+// The screen's state is copied for each event, and a lock can't be, so it's kept behind a port.
+pub shared port HeldLock = LockHolder { hold, release, covers }
+
+pub type LockHolder { locked: (io.Lock, io.Stat)? }
+
+pub fn LockHolder.new() -> LockHolder { LockHolder { locked: none } }
+fn LockHolder.hold(edit self, take lock: io.Lock, folder: io.Stat) { @locked = (lock, folder) }
+fn LockHolder.release(edit self) { @locked = none }
+
+fn LockHolder.covers(self, folder: io.Stat) -> Bool {
+  @locked is some((_, stat)) and stat.is_same_file(folder)
+}
+
+pub type FolderError = in_use | unusable(io.Error) | bad_limits(watt_lines.BadLine)
+
+pub FolderError is Shown {
+  fn text(self) -> LogLine {
+    match self {
+      :in_use => "another arbiter is using that folder"
+      :unusable(reason) => "can't use the folder: {reason}"
+      :bad_limits(reason) => "in the saved limits, {reason}"
+    }
+  }
+}
+
+pub fn LockedFolder.open(path: Path, edit rack: Rack) -> LockedFolder {
+  claim before start(_, _) { io.Folder.lock returned _ }
+  claim if succeeds { HeldLock.hold called }
+
+  {
+    folder = io.Folder.open_to_edit(path)
+    lock = folder.lock(0s) catch io.Error { reason: :busy, .. } { fail FolderError.in_use }
+    stat = folder.stat() else fail io.error(path, :missing)
+    feed = start(path, edit rack)
+    HeldLock.hold(take lock, stat)
+    LockedFolder { path, feed }
+  } catch e {
+    fail match e {
+      FolderError(reason) => reason
+      io.Error(reason) => FolderError.unusable(reason)
+      watt_lines.BadLine(reason) => FolderError.bad_limits(reason)
+    }
+  }
+}
+
+// Looks for a reading, once it's sure of the lock. `now` is the time since the screen appeared.
+pub fn LockedFolder.poll(edit self, edit app: App, now: Duration) {
+  claim before Feed.poll(_, _, _, _) {
+    last LockedFolder.is_still_locked returned true or LockedFolder.open returned _
+  }
+
+  // A look is either the feed's, with all that it claims, or it's a warning.
+  claim Feed.poll.calls.size <= 1
+  claim Feed.poll called or app.warning.starts_with("Not arbitrating")
+  claim is_same_place(app, old app)
+  claim never panics except [prelude.Slice.sum]
+
+  {
+    if not @is_still_locked() { @reopen(edit app) }
+  } catch e {
+    app.warning = "Not arbitrating: {e}"
+    return
+  }
+
+  @feed.poll(@path, edit app, now)
+}
+
+// A lock stays with its folder when that's moved or removed, and doesn't cover a new one.
+fn LockedFolder.is_still_locked(self) -> Bool {
+  io.stat(@path) is some(found) and HeldLock.covers(found)
+}
+
+// Starts over in a new folder. Another arbiter may have been there first, and left its limits.
+fn LockedFolder.reopen(edit self, edit app: App) {
+  HeldLock.release()
+  var rack = copy app.rack
+  var next = LockedFolder.open(@path, edit rack)
+  next.feed.used_at = @feed.used_at
+  self = next
+  app.resume(rack.devices.map(device => device.limit))
+}
+
 // Which version of the readings file was last used, and when. Each gets only one decision. If a
 // collector stops, acting on its last reading again and again would run every limit to one end.
-pub type Feed { last_used: io.Stat?, used_at: Duration = 0s }
+type Feed { last_used: io.Stat?, used_at: Duration = 0s }
 
 // Carries on from the limits of an earlier run, so that a restart doesn't release them all at once.
 // A reading that's already there is of unknown age, so it's never used.
-pub fn start(folder: Path, edit rack: Rack) -> Feed {
+fn start(folder: Path, edit rack: Rack) -> Feed {
   // Saved limits are overwritten only once they have been understood, and by the ones in force.
   claim before io.save(_, _, _) { watt_lines.parse returned _ }
   claim if succeeds {
@@ -30,8 +116,8 @@ pub fn start(folder: Path, edit rack: Rack) -> Feed {
   Feed { last_used: io.stat("{folder}/readings") }
 }
 
-// Makes a decision if there's a new reading. `now` is the time since the screen appeared.
-pub fn Feed.poll(edit self, folder: Path, edit app: App, now: Duration) {
+// Makes a decision if there's a new reading.
+fn Feed.poll(edit self, folder: Path, edit app: App, now: Duration) {
   // A panic would leave the rack without a decision. The total of the draws can overflow, but only
   // with billions of devices.
   claim never panics except [prelude.Slice.sum]

@@ -2,7 +2,7 @@ import file_details
 import system { FakeDisk }
 import ./samples { limits, rack_of }
 
-with Fs, Disk, FileInfo, FileControl = FakeDisk.new()
+with Fs, Disk, FileInfo, FileControl = FakeDisk.new(), HeldLock = LockHolder.new()
 
 const overloaded = "a 400\nb 400\nc 400\n"
 
@@ -264,4 +264,55 @@ test "whatever fails, the arbiter's limits are the ones that the collector has" 
     Fs.failing_calls = []
     expect saved() == watt_lines.format_limits(arbiter.app.rack)
   }
+}
+
+// The arbiter has throttled c, and then its folder is moved away.
+fn without_folder() -> (LockedFolder, App) {
+  io.make_folders("live")
+  var lab = rack_of(["a", "b", "c"])
+  var folder = LockedFolder.open("live", edit lab), app = App.new(lab)
+  io.save("live/readings", overloaded)
+  folder.poll(edit app, 5s)
+  io.rename("live", "old")
+  (folder, app)
+}
+
+test "a new folder gets the limits in force, and its 10 s count from the last reading" {
+  var (folder, app) = without_folder()
+  folder.poll(edit app, 6s)
+  expect app.warning.starts_with("Not arbitrating: can't use the folder")
+  io.make_folders("live")
+  io.save("live/readings", overloaded)
+  folder.poll(edit app, 15s)
+  expect saved() == "a 400\nb 400\nc 350\n"
+  expect app.warning == "Not arbitrating: no new reading for 10 s"
+}
+
+test "an arbiter waits for another that took the new folder first, and carries on from it" {
+  var (folder, app) = without_folder()
+  io.make_folders("live")
+  other = io.lock("live/")
+  io.save("live/limits", "a 400\nb 300\nc 100\n")
+  io.save("live/readings", overloaded)
+  folder.poll(edit app, 6s)
+  expect app.warning == "Not arbitrating: another arbiter is using that folder"
+  expect saved() == "a 400\nb 300\nc 100\n"
+
+  _ = take other
+  folder.poll(edit app, 7s)
+  expect limits(app.rack) == [400, 300, 100] and saved() == "a 400\nb 300\nc 100\n"
+  io.save("live/readings", overloaded)
+  folder.poll(edit app, 8s)
+  expect saved() == "a 400\nb 250\nc 100\n" and app.warning == ""
+}
+
+test "a folder that's moved away and back is used again" {
+  var (folder, app) = without_folder()
+  folder.poll(edit app, 6s)
+  io.rename("old", "live")
+  folder.poll(edit app, 7s)
+  io.save("live/readings", overloaded)
+  folder.poll(edit app, 8s)
+  expect saved() == "a 400\nb 400\nc 300\n"
+  expect io.lock("live/", 0s) fails io.Error { reason: :busy, .. }
 }

@@ -9,12 +9,11 @@ import screen_io { ScreenIo }
 import terminal
 import extra/term_ui as ui
 import ./app { App }
-import ./live { Feed }
+import ./live { HeldLock, LockHolder, LockedFolder }
 import ./rack { Rack }
 import ./rack_file
 import ./simulation { Simulation }
 import ./view
-import ./watt_lines
 
 // Keeps the rack that the JSON file RACK describes under its power cap.
 data Options {
@@ -36,7 +35,7 @@ const time_to_stop = 5s
 const screen_options = ui.Options { uses_alt: false }
 
 type Failure { message: LogLine }
-type Source = simulated(Simulation) | live(Path, Feed)
+type Source = simulated(Simulation) | live(LockedFolder)
 type State { app: App, source: Source }
 
 fn load_rack(path: Path) -> Rack {
@@ -48,13 +47,13 @@ fn show(edit state: State, interval: Duration) {
   if ui.every("reading", interval) {
     match edit state.source {
       :simulated(simulation) => state.app.take_reading(simulation.next_reading(state.app.rack))
-      :live(folder, feed) => feed.poll(folder, edit state.app, ui.elapsed())
+      :live(folder) => folder.poll(edit state.app, ui.elapsed())
     }
   }
 
   title = match state.source {
     :simulated(_) => "Rack power (simulated load)"
-    :live(_, _) => "Rack power (live)"
+    :live(_) => "Rack power (live)"
   }
 
   view.show(edit state.app, title)
@@ -75,26 +74,9 @@ fn run_on_screen(take state: State, interval: Duration) -> ui.Ending {
   ending
 }
 
-fn run_live(take rack: Rack, folder: Path, interval: Duration) -> ui.Ending {
-  // Two arbiters would each overwrite the other's limits.
-  claim before live.start(_, _) { io.lock returned _ }
-
-  _lock = io.lock("{folder}/", 0s) catch e {
-    if e.reason is :busy {
-      fail Failure { message: "another arbiter is using that folder" }
-    }
-
-    fail Failure { message: "can't use the folder: {e}" }
-  }
-
-  feed = live.start(folder, edit rack) catch e {
-    match e {
-      io.Error(reason) => fail Failure { message: "can't use the folder: {reason}" }
-      watt_lines.BadLine(reason) => fail Failure { message: "in the saved limits, {reason}" }
-    }
-  }
-
-  run_on_screen(State { app: App.new(rack), source: :live(folder, feed) }, interval)
+fn run_live(take rack: Rack, path: Path, interval: Duration) -> ui.Ending {
+  folder = LockedFolder.open(path, edit rack) catch e { fail Failure { message: "{e}" } }
+  run_on_screen(State { app: App.new(rack), source: :live(folder) }, interval)
 }
 
 fn run(options: Options) -> ui.Ending {
@@ -106,7 +88,10 @@ fn run(options: Options) -> ui.Ending {
 
 fn main() -> u8 {
   options = cli.read<Options>("rack-power") catch e { return cli.report(e) }
-  ending = run(options) catch e { return io.report(1, "rack-power: {e.message}") }
+  ending = with HeldLock = LockHolder.new() {
+    run(options) catch e { return io.report(1, "rack-power: {e.message}") }
+  }
+
   match ending {
     :quit => 0
     :interrupted => 130  // as a shell reports Ctrl-C
