@@ -314,3 +314,10 @@ test "no keys hide a warning" (keys: List<Keystroke>) {
   app.warning = "Not arbitrating"
   expect screen(edit app, keys.map(key => key.bytes).join("")).contains("Not arbitrating")
 }
+
+test "long names that begin alike are shown in full" {
+  long = ["physics-cluster-rack12-gpu1", "physics-cluster-rack12-gpu7"]
+  var app = App.new(rack_of(long))
+  shown = screen(edit app, size: (each(80, 160), 24))
+  expect shown.contains("1 {long[0]} ? 400 100 400") and shown.contains("2 {long[1]} ? 400 100 400")
+}
