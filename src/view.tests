@@ -321,3 +321,23 @@ test "long names that begin alike are shown in full" {
   shown = screen(edit app, size: (each(80, 160), 24))
   expect shown.contains("1 {long[0]} ? 400 100 400") and shown.contains("2 {long[1]} ? 400 100 400")
 }
+
+type Columns = Int where 60 <= it <= 200
+type NamePart = Int where 0 <= it <= 60
+
+test "two devices never look the same, wherever their names differ" (
+  before: NamePart,
+  after: NamePart,
+  is_wide: Bool,
+  columns: Columns,
+) {
+  letter = if is_wide { "日" } else { "n" }
+  one = "{letter.repeat(before)}1{letter.repeat(after)}"
+  other = "{letter.repeat(before)}7{letter.repeat(after)}"
+  var app = App.new(rack_of([one, other])), swapped = App.new(rack_of([other, one]))
+  shown = screen(edit app, size: (columns, 24))
+  expect shown != screen(edit swapped, size: (columns, 24))
+
+  // The names don't get their room at the cost of the numbers.
+  expect shown.count(" ? 400 100 400") == 2
+}
