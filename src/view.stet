@@ -14,9 +14,13 @@ const matched = Style { color: :cyan, bold: true, underline: true }
 // On a screen with fewer rows than this, the table gets the room of the latest changes.
 const rows_for_changes = 20
 
+// What the margins, the other columns and a short bar need. A name may have the rest of the width.
+const columns_beside_name = 50
+const least_columns_for_name = 16
+
 table Column | title: Str | width: ui.Length | align: ui.Align {
   priority   | "#"        | :fit             | :right
-  device     | "Device"   | :at_most(24)     | :left
+  device     | "Device"   | :fit             | :left
   draw       | " Draw"    | :fit             | :right
   limit      | "Limit"    | :fit             | :right
   minimum    | "  Min"    | :fit             | :right
@@ -27,14 +31,14 @@ table Column | title: Str | width: ui.Length | align: ui.Align {
 
 // This runs again after every key or timer, so it changes the state only in response to one.
 pub fn show(edit app: App, title: Str) {
-  ui.with_size((_, rows) => ui.column(padding: (1, 0), () => {
+  ui.with_size((columns, rows) => ui.column(padding: (1, 0), () => {
     summary(app, title)
     if not app.warning.is_empty() {
       ui.column(height: :at_most(2), () => ui.text(app.warning, style: alarm))
     }
 
     ui.separator()
-    device_table(edit app)
+    device_table(edit app, columns)
     ui.separator()
     if rows >= rows_for_changes { latest_changes(app.changes) }
     bottom_line(app)
@@ -96,9 +100,12 @@ fn rack_status(app: App) -> (Text, Style) {
   }
 }
 
-fn device_table(edit app: App) {
+fn device_table(edit app: App, screen_width: Size) {
+  // A longer name wraps. If it were cut short, it might look the same as another.
+  name_width = max(screen_width - columns_beside_name, least_columns_for_name)
   columns = Column.all.map(column => {
-    ui.TableColumn { title: column.title, width: column.width, align: column.align }
+    width = if column is :device { ui.Length.at_most(name_width) } else { column.width }
+    ui.TableColumn { title: column.title, width, align: column.align }
   })
 
   count = app.rack.devices.size
@@ -114,7 +121,7 @@ fn cell(app: App, row: Size, column: Column) {
   (state, style) = device_state(device)
   match column {
     :priority => ui.label("{row + 1}", align: :right)
-    :device => ui.styled_text(highlighted_name(device.name, app.query), wraps: false)
+    :device => ui.styled_text(highlighted_name(device.name, app.query))
     :draw => ui.label(if app.decision is none { "?" } else { "{device.draw}" }, align: :right)
     :limit => ui.label("{device.limit}", style: style, align: :right)
     :minimum => ui.label("{device.minimum}", align: :right)

@@ -335,8 +335,9 @@ test "two devices never look the same, wherever their names differ" (
   one = "{letter.repeat(before)}1{letter.repeat(after)}"
   other = "{letter.repeat(before)}7{letter.repeat(after)}"
   var app = App.new(rack_of([one, other])), swapped = App.new(rack_of([other, one]))
-  shown = screen(edit app, size: (columns, 24))
-  expect shown != screen(edit swapped, size: (columns, 24))
+  size = (Int(columns), 48)  // Both rows have to be in sight, and each may take 16 lines.
+  shown = screen(edit app, size: size)
+  expect shown != screen(edit swapped, size: size)
 
   // The names don't get their room at the cost of the numbers.
   expect shown.count(" ? 400 100 400") == 2
