@@ -342,3 +342,13 @@ test "two devices never look the same, wherever their names differ" (
   // The names don't get their room at the cost of the numbers.
   expect shown.count(" ? 400 100 400") == 2
 }
+
+test "a log that's pasted by mistake is just a search that matches nothing" {
+  log = "Jan 7 10:16:01 node3 kernel: link is up at 1000 Mbps\n".repeat(20_000)
+  var app = lab()
+  shown = screen(edit app, "\x1b[200~{log}\x1b[201~")
+
+  // Each frame works through the search, and no decision is made until the frame is done.
+  expect app.query.size < 1000
+  expect shown.contains("no device matches")
+}
