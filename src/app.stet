@@ -5,6 +5,9 @@ import ./rack { Decision, Rack, Watts }
 
 pub const changes_kept = 3
 
+// How many bytes longer than the longest name a search may be, for slips and spaces.
+const search_slack = 100
+
 // A limit that the arbiter has moved.
 pub data Change { name: Text, from: Watts, to: Watts }
 
@@ -24,6 +27,8 @@ pub type App {
   pub warning: Text = "",
 }
   claim @selected < @rack.devices.size
+  // Each frame works through the search, so a huge one would hold up the decisions.
+  claim any device in @rack.devices { @query.size <= device.name.size + search_slack }
   // Only saved limits, a reading or a move change the rack. Searching and selecting never do.
   claim every pub method except [resume, take_reading, take_reports, move_selected] {
     @rack == old @rack
