@@ -127,7 +127,14 @@ fn App.jump_to(edit self, position: Size) {
 }
 
 // Jumps to the device that best matches the query. If none does, the selection stays where it is.
-pub fn App.search(edit self, take query: Text) {
+pub fn App.search(edit self, typed: Str) {
+  // Any name can be typed in full.
+  claim every device in @rack.devices {
+    if typed.size <= device.name.size + search_slack { @query == typed }
+  }
+
+  longest = @rack.devices.max_by(device => device.name.size) else panic("a rack has a device")
+  query = typed.first_bytes(longest.name.size + search_slack)
   @matches = if query.is_empty() { [] } else { matching_positions(@rack, query) }
   @query = query
   if @matches.first() is some(best) { @jump_to(best) }

@@ -1,4 +1,5 @@
 // What the screen shows, and what each key does.
+import unicode
 import extra/fuzzy
 import extra/term_ui as ui
 import extra/tui { Frame, Style }
@@ -17,6 +18,9 @@ const rows_for_changes = 20
 // What the margins, the other columns and a short bar need. A name may have the rest of the width.
 const columns_beside_name = 50
 const least_columns_for_name = 16
+
+// Only the end of a longer search is shown, to leave room for what it found.
+const columns_for_search = 32
 
 table Column | title: Str | width: ui.Length | align: ui.Align {
   priority   | "#"        | :fit             | :right
@@ -180,7 +184,10 @@ fn bottom_line(app: App) {
   }
 
   ui.row(gap: 3, () => {
-    ui.label("Find: {app.query}", style: Style { bold: true })
+    ui.label("Find: {unicode.truncate_start(app.query, columns_for_search)}", style: Style {
+      bold: true,
+    })
+
     if app.matches.find(app.selected) is some(rank) {
       ui.label("{rank + 1} of {app.matches.size}")
       ui.label("Tab next   Shift-↑↓ change priority   Esc clear", style: muted)
