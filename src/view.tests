@@ -352,3 +352,9 @@ test "a log that's pasted by mistake is just a search that matches nothing" {
   expect app.query.size < 1000
   expect shown.contains("no device matches")
 }
+
+test "a stray space doesn't make the priority keys move another device" {
+  var app = lab()
+  _ = screen(edit app, "gpu7\r {shift_down}")
+  expect names(app.rack) == ["storage", "gpu1", "gpu7"] and app.selected == 2
+}
