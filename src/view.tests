@@ -358,3 +358,24 @@ test "a stray space doesn't make the priority keys move another device" {
   _ = screen(edit app, "gpu7\r {shift_down}")
   expect names(app.rack) == ["storage", "gpu1", "gpu7"] and app.selected == 2
 }
+
+table Typed | text: Str {
+  space     | " "
+  wide      | "\u{3000}"
+  unbroken  | "\u{a0}"
+  accent    | "\u{301}"
+  pasted    | "\t"
+  letter    | "g"
+  stranger  | "z"
+}
+
+test "a search finds only devices that have something that was typed" (typed: List<Typed>) {
+  var app = lab()
+  app.select(2)
+  app.search(typed.map(key => key.text).join(""))
+  for position in app.matches {
+    expect app.query.chars.any(char => app.rack.devices[position].name.contains("{char}"))
+  }
+
+  expect app.selected == (app.matches.first() else 2)
+}
