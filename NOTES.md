@@ -24,7 +24,7 @@
 - If the rack is over its cap and no device has anything to give up, the minimums win, and the screen says so in red.
 - A device's name is unique, printable, and has no byte order mark, nor a space at either end. A rack has at least one device, and an unknown field in its file is refused.
 - A name is shown in full, and wraps if it has to. Typing a whole name always selects that device.
-- A search is cut off 100 bytes past the length of the longest name.
+- A search of only spaces matches nothing. A search is cut off 100 bytes past the length of the longest name.
 - After a search that matches nothing, the priority keys do nothing until it's corrected or cleared. A move or a new selection ends a search.
 - Devices start at their maximums, unless `limits` has a line for them. A saved limit outside a device's range moves to the nearer end. A `limits` file that's a link, is malformed, or names a device that isn't in the rack, stops the program from starting.
 - A `readings` file that's there at the start is of unknown age, and isn't used. Nor is an empty one.

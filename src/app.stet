@@ -142,7 +142,11 @@ pub fn App.search(edit self, typed: Str) {
 
 fn matching_positions(rack: Rack, query: Str) -> List<Size> {
   names = rack.devices.map(device => device.name)
-  var positions = fuzzy.query(query).best_match_indexes(names, names.size)
+  pattern = fuzzy.query(query)
+  var positions = pattern.best_match_indexes(names, names.size)
+
+  // Spaces and accents are ignored, so by themselves they'd match any name, even an empty one.
+  if pattern.score("") is not none { positions.retain(position => names[position] == query) }
 
   // A whole name comes first. By score alone, "gpu1" could lose to "gpu-1".
   positions.sort_by(position => names[position] != query)

@@ -379,3 +379,9 @@ test "a search finds only devices that have something that was typed" (typed: Li
 
   expect app.selected == (app.matches.first() else 2)
 }
+
+test "a name that's only an accent can still be typed" {
+  var app = App.new(rack_of(["gpu1", "\u{301}"]))
+  app.search("\u{301}")
+  expect app.selected == 1
+}
