@@ -98,9 +98,18 @@ fn readings_as_named_pipe(program: system.Setting) {
   arbiter.quit()
 }
 
+fn limits_as_named_pipe(program: system.Setting) {
+  io.save("lab.json", example)
+  io.make_folders("blocked")
+  _ = exec.output("mkfifo blocked/limits", timeout: 30s)
+  refused = exec.run("{program} lab.json --live blocked", timeout: 30s)
+  if not refused.error.contains("blocked/limits") { panic("it didn't refuse the pipe") }
+}
+
 fn main() {
   program = settings.text("PROGRAM") else panic("PROGRAM isn't set")
   simulated_lab(program)
   large_live_rack(program)
   readings_as_named_pipe(program)
+  limits_as_named_pipe(program)
 }
