@@ -98,9 +98,16 @@ fn LockedFolder.reopen(edit self, edit app: App) {
 // collector stops, acting on its last reading again and again would run every limit to one end.
 type Feed { last_used: io.Stat?, used_at: Duration = 0s }
 
+// Reading anything else, such as a named pipe, could wait for ever.
+spec fn is_safe_to_read(found: io.Stat?) -> Bool { found is none or found?.kind == :file }
+
 // Carries on from the limits of an earlier run, so that a restart doesn't release them all at once.
 // A reading that's already there is of unknown age, so it's never used.
 fn start(folder: Path, edit rack: Rack) -> Feed {
+  claim before io.read_text(_, _) {
+    last io.stat_no_follow returned found and is_safe_to_read(found)
+  }
+
   // Saved limits are overwritten only once they have been understood, and by the ones in force.
   claim before io.save(_, _, _) { watt_lines.parse returned _ }
   claim if succeeds {
@@ -121,6 +128,8 @@ fn Feed.poll(edit self, folder: Path, edit app: App, now: Duration) {
   // A panic would leave the rack without a decision. The total of the draws can overflow, but only
   // with billions of devices.
   claim never panics except [prelude.Slice.sum]
+
+  claim before io.File.read_all(_, _) { last io.stat returned found and is_safe_to_read(found) }
 
   // Nothing that happens to the files disturbs the operator.
   claim is_same_place(app, old app)
