@@ -26,7 +26,7 @@
 - A name is shown in full, and wraps if it has to. Typing a whole name always selects that device.
 - A search of only spaces matches nothing. A search is cut off 100 bytes past the length of the longest name.
 - After a search that matches nothing, the priority keys do nothing until it's corrected or cleared. A move or a new selection ends a search.
-- Devices start at their maximums, unless `limits` has a line for them. A saved limit outside a device's range moves to the nearer end. A `limits` file that's a link, is malformed, or names a device that isn't in the rack, stops the program from starting.
+- Devices start at their maximums, unless `limits` has a line for them. A saved limit outside a device's range moves to the nearer end. A `limits` that's a link or anything else but a plain file, is malformed, or names a device that isn't in the rack, stops the program from starting.
 - A `readings` file that's there at the start is of unknown age, and isn't used. Nor is an empty one.
 - A device that a reading leaves out counts as drawing its limit, with a warning.
 - A reading with a malformed line, an unknown or repeated name, or no final newline is refused whole. The limits hold, with a warning, as they do after 10 s with no new reading.

@@ -114,12 +114,15 @@ fn start(folder: Path, edit rack: Rack) -> Feed {
     any io.save(_, saved, _) returned _ { saved == watt_lines.format_limits(rack).bytes }
   }
 
-  // A decision would replace a link, and leave the file that it leads to out of date.
-  if io.stat_no_follow("{folder}/limits")?.kind == :link { fail io.error("{folder}/limits", :link) }
+  // A link won't do either, since a decision would replace it, and not the file that it leads to.
+  path: Path = "{folder}/limits"
+  if io.stat_no_follow(path) is some(found) and found.kind is not :file {
+    fail io.error(path, if found.kind is :link { :link } else { :not_file })
+  }
 
-  saved = io.read_text("{folder}/limits") catch io.Error { reason: :missing, .. } { "" }
+  saved = io.read_text(path) catch io.Error { reason: :missing, .. } { "" }
   rack.resume(watt_lines.parse(saved, rack))
-  io.save("{folder}/limits", watt_lines.format_limits(rack))
+  io.save(path, watt_lines.format_limits(rack))
   Feed { last_used: io.stat("{folder}/readings") }
 }
 
