@@ -64,3 +64,31 @@ test "late readings don't cause flapping, if the margin has a step more for each
 
   expect not (moves.has_fallen and moves.has_risen)
 }
+
+test "reordering a steady rack doesn't make it flap, or keep it over its cap" (
+  loads: List<Load>,
+  cap: u8,
+  step: Small,
+  swaps: List<u8>,
+) {
+  var rack = Rack.new(Policy.new(cap, step + 1, step + 1), devices_for(loads))
+  _ = settle(edit rack, loads.map(load => load.demand))
+  var demands: List<Watts> = loads.map(load => load.later_demand), moves = Moves {}
+  for swap in swaps {
+    if loads.size >= 2 {
+      upper = swap % (loads.size - 1)
+      rack.swap_with_next(upper)
+      demands.swap(upper, upper + 1)
+    }
+
+    before = copy rack
+    _ = rack.arbitrate(draws_under(rack, demands))
+    moves.note(before, rack)
+  }
+
+  before = copy rack
+  _ = settle(edit rack, demands)
+  moves.note(before, rack)
+  expect not (moves.has_fallen and moves.has_risen)
+  expect rack.total() <= max(Int(cap), loads.sum(load => min(load.later_demand, load.minimum)))
+}
