@@ -114,7 +114,7 @@ fn start(folder: Path, edit rack: Rack) -> Feed {
     any io.save(_, saved, _) returned _ { saved == watt_lines.format_limits(rack).bytes }
   }
 
-  // A link won't do either, since a decision would replace it, and not the file that it leads to.
+  // Even a link is refused, since a decision would replace it, and not the file that it leads to.
   path: Path = "{folder}/limits"
   if io.stat_no_follow(path) is some(found) and found.kind is not :file {
     fail io.error(path, if found.kind is :link { :link } else { :not_file })
@@ -148,6 +148,10 @@ fn Feed.poll(edit self, folder: Path, edit app: App, now: Duration) {
 
   // What's sent is the decision on what was read, and a decision that isn't sent changes nothing.
   claim after watt_lines.parse(_, _) returned _ { send_limits called }
+  claim before io.rename(from, to, _) {
+    last io.stage(path, _, draft, _) returned _ and from == draft and to == path
+  }
+
   claim not io.rename returned _
     or (last io.stage(_, sent, _, _) returned _
       and sent == watt_lines.format_limits(app.rack).bytes)
