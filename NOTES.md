@@ -3,8 +3,13 @@
 ## Open questions
 - **How do devices report, and how are they throttled?** SPEC.md names no protocol. So the program reads draws from one file and writes limits to another, and a site connects those to its own hardware. Without the files, it simulates the load.
 - **Is a step taken from a device's limit, or from its draw?** From its limit, so that no limit ever moves by more than a step. The price is that a half-busy device gives up nothing until its limit has come down to its draw, and the rack stays over the cap for those decisions.
-- **Should a change of priority move power at once?** It doesn't, since SPEC.md throttles only over the cap and releases only past the margin. Between the two, a promoted device stays throttled until there's headroom, and then it's the first to get power back.
+- **Should a change of priority move power at once?** It doesn't, since SPEC.md throttles only over the cap and releases only past the margin. Between the two, a promoted device stays throttled until there's headroom, and then it's the first to get power back. Under a long rush, a promotion may therefore do nothing at all.
 - **May a decision depend on the limits in force?** SPEC.md says "only on the readings and the current priorities", but a step has to start from somewhere. The limits are taken to be part of the rack's reading. No clock or history goes into a decision.
+- **Should one bad line stop all decisions?** It does, with a warning, since the rest of the file may be wrong too. So one sensor that reports -1 or 400.5, or one server that isn't in the rack file yet, leaves the rack unprotected. The alternative is to skip that line, and count its device at its limit.
+- **May a collector write `readings` in place?** It has to rename a finished file. One that's caught between two lines looks like a reading that leaves devices out, and can throttle a rack that's under its cap. The alternative is a last line that marks the end, which collectors would have to write.
+- **Should Ctrl-Z suspend a live arbiter?** It does, as in other terminal programs. No decisions are made until `fg`, and the folder stays locked. The alternative is to ignore that key with `--live`.
+- **Should the margin have to be more than one step?** One step is accepted, and is enough only if each reading follows the last decision. With readings one decision late, it can flap for as long as the load lasts.
+- **Should a new order outlast a restart?** It doesn't, though the limits do. So after a restart, a device that was promoted is back in its old place, with no warning.
 
 ## What must always hold
 1. No device is ever throttled below its minimum, or allowed more than its maximum.
@@ -16,6 +21,7 @@
 7. Moving a device changes only its place in the order, and it's the selected device that moves.
 8. A steady load ends up under the cap, unless the minimums don't allow it.
 9. A reading gets one decision at most, and never disturbs the operator's selection or search.
+10. Each decision starts from the limits that the collector was last sent, even if the disk fails.
 
 ## Other rules
 - A device that draws no more than its minimum has nothing to give up, so it's passed over.
@@ -32,5 +38,5 @@
 - A reading with a malformed line, an unknown or repeated name, or no final newline is refused whole. The limits hold, with a warning, as they do after 10 s with no new reading.
 - The 10 s are checked at each look for a reading, so with a long `--every` that warning comes later. A warning about the files stays until the next reading is used, or another warning replaces it.
 - A decision that can't be written to `limits` isn't shown as made. It's tried again, with a warning. One that's written but can't be synced counts, with a warning that a power cut may undo it.
-- Only one arbiter can use a folder at a time. If the folder is made anew, the arbiter starts over in it at its next look, with the limits that it finds there, or else its own. If another arbiter got there first, it waits with a warning.
+- Only one arbiter can use a folder at a time. If the folder is made anew, the arbiter starts over in it at its next look, with the limits that it finds there, or else its own. As at a start, it doesn't use a reading that's already there. If another arbiter got there first, it waits with a warning.
 - The exit code is 0 after Ctrl-Q, 130 after Ctrl-C, 2 for a wrong command line and 1 if it can't start.
