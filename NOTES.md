@@ -1,15 +1,8 @@
 # Notes
 
 ## Open questions
-- **How do devices report, and how are they throttled?** SPEC.md names no protocol. So the program reads draws from one file and writes limits to another, and a site connects those to its own hardware. Without the files, it simulates the load.
-- **Is a step taken from a device's limit, or from its draw?** From its limit, so that no limit ever moves by more than a step. The price is that a half-busy device gives up nothing until its limit has come down to its draw, and the rack stays over the cap for those decisions.
-- **Should a change of priority move power at once?** It doesn't, since SPEC.md throttles only over the cap and releases only past the margin. Between the two, a promoted device stays throttled until there's headroom, and then it's the first to get power back. Under a long rush, a promotion may therefore do nothing at all.
-- **May a decision depend on the limits in force?** SPEC.md says "only on the readings and the current priorities", but a step has to start from somewhere. The limits are taken to be part of the rack's reading. No clock or history goes into a decision.
 - **Should one bad line stop all decisions?** It does, with a warning, since the rest of the file may be wrong too. So one sensor that reports -1 or 400.5, or one server that isn't in the rack file yet, leaves the rack unprotected. The alternative is to skip that line, and count its device at its limit.
-- **May a collector write `readings` in place?** It has to rename a finished file. One that's caught between two lines looks like a reading that leaves devices out, and can throttle a rack that's under its cap. The alternative is a last line that marks the end, which collectors would have to write.
 - **Should Ctrl-Z suspend a live arbiter?** It does, as in other terminal programs. No decisions are made until `fg`, and the folder stays locked. The alternative is to ignore that key with `--live`.
-- **Should the margin have to be more than one step?** One step is accepted, and is enough only if each reading follows the last decision. With readings one decision late, it can flap for as long as the load lasts.
-- **Should a new order outlast a restart?** It doesn't, though the limits do. So after a restart, a device that was promoted is back in its old place, with no warning.
 
 ## What must always hold
 1. No device is ever throttled below its minimum, or allowed more than its maximum.
@@ -24,6 +17,12 @@
 10. Each decision starts from the limits that the collector was last sent, even if the disk fails.
 
 ## Other rules
+- The two files are the whole protocol, and a site connects them to its own hardware. The collector must rename a finished file, since one that's caught between two lines looks like a reading that leaves devices out.
+- A step comes off a device's limit, and not its draw. So a half-busy device gives up nothing until its limit has come down to its draw, and the rack stays over the cap for those decisions.
+- The limits in force are part of what a decision depends on. No clock or history is.
+- A margin of one step is allowed, though it's enough only if each reading follows the last decision.
+- A change of priority moves no power. A promoted device stays throttled until there's headroom, which under a long rush may be never.
+- A change of priority isn't saved. After a restart a promoted device is back in its old place, with no warning.
 - A device that draws no more than its minimum has nothing to give up, so it's passed over.
 - The last step to a minimum or a maximum may be a short one.
 - Power goes back to the highest-priority throttled device first.
