@@ -14,12 +14,24 @@ const small_rack = `
     {"name": "gpu7", "minimum": 100, "maximum": 400}]}
   `
 
+const readme_rack = `
+  {"cap": 900, "step": 50, "margin": 100, "devices": [
+    {"name": "storage", "minimum": 100, "maximum": 300},
+    {"name": "gpu7", "minimum": 150, "maximum": 700}]}
+  `
+
 const overloaded = "storage 400\ngpu1 400\ngpu7 400\n"
 const shift_up = "\x1b[1;2A"
+const ctrl_z = "\x1a"
 
 // The folder has a reading left over from before the start.
 fn on_machine(scene: fn()) {
   files = [("rack.json", small_rack.bytes), ("live/readings", overloaded.bytes)]
+  scenarios.run(main.main, autostart: false, files: files, scene)
+}
+
+fn on_readme_rack(scene: fn(), saved_limits: Str = "storage 300\ngpu7 700\n") {
+  files = [("rack.json", readme_rack.bytes), ("live/limits", saved_limits.bytes)]
   scenarios.run(main.main, autostart: false, files: files, scene)
 }
 
@@ -37,6 +49,15 @@ fn shows(arbiter: HostProcess, text: Str) -> Bool {
 
 fn comes_to_show(arbiter: HostProcess, text: Str) -> Bool {
   becomes_true(1s, () => shows(arbiter, text))
+}
+
+// A scene resumes a suspended program at once, so the only sign is that it left the full screen.
+fn has_let_go(arbiter: HostProcess) -> Bool { arbiter.terminal_output().contains("\x1b[?1049l") }
+
+// Replaces the readings, and waits for the next look.
+fn send(readings: Str) {
+  write_file("live/readings", readings)
+  wait(300ms)
 }
 
 test "the warning comes 10 s after the start or the last reading, and goes with the next" {
@@ -157,5 +178,30 @@ test "whatever comes and goes, a reading is decided on by exactly one arbiter" (
       wait(600ms)
       expect running.count(arbiter => shows(arbiter, "{1200 + round} of 1000 W")) == 1
     }
+  })
+}
+
+test "Ctrl-Z does nothing to a live arbiter" {
+  on_readme_rack(() => {
+    arbiter = start_live()
+    arbiter.type_text("gpu")
+    expect comes_to_show(arbiter, "Find: gpu   1 of 1")
+    arbiter.type_text(ctrl_z)
+    wait(1s)
+    expect not has_let_go(arbiter)
+    send("storage 280\ngpu7 690\n")
+    expect read_file("live/limits") == "storage 300\ngpu7 650\n"
+
+    // A match's rank is shown only while it's the selected device.
+    expect shows(arbiter, "Find: gpu   1 of 1")
+  })
+}
+
+test "Ctrl-Z suspends a simulated load" {
+  on_readme_rack(() => {
+    arbiter = start_command("rack.json", has_terminal: true)
+    expect comes_to_show(arbiter, "simulated load") and not has_let_go(arbiter)
+    arbiter.type_text(ctrl_z)
+    expect becomes_true(1s, () => has_let_go(arbiter)) and arbiter.exit_code() is none
   })
 }
