@@ -22,6 +22,8 @@ const readme_rack = `
 
 const overloaded = "storage 400\ngpu1 400\ngpu7 400\n"
 const shift_up = "\x1b[1;2A"
+const ctrl_c = "\x03"
+const ctrl_q = "\x11"
 const ctrl_z = "\x1a"
 
 // The folder has a reading left over from before the start.
@@ -51,7 +53,8 @@ fn comes_to_show(arbiter: HostProcess, text: Str) -> Bool {
   becomes_true(1s, () => shows(arbiter, text))
 }
 
-// A scene resumes a suspended program at once, so the only sign is that it left the full screen.
+// In a scene, a suspended program soon resumes by itself. The lasting sign is that it left the
+// full screen.
 fn has_let_go(arbiter: HostProcess) -> Bool { arbiter.terminal_output().contains("\x1b[?1049l") }
 
 // Replaces the readings, and waits for the next look.
@@ -203,5 +206,23 @@ test "Ctrl-Z suspends a simulated load" {
     expect comes_to_show(arbiter, "simulated load") and not has_let_go(arbiter)
     arbiter.type_text(ctrl_z)
     expect becomes_true(1s, () => has_let_go(arbiter)) and arbiter.exit_code() is none
+  })
+}
+
+test "a live arbiter keeps deciding after any key but the two that quit" {
+  prefix = each("", "gpu", "\x1b")
+  on_readme_rack(() => {
+    arbiter = start_live()
+    for code in 0..128 {
+      key = "{Char(u8(code))}"
+      if key == ctrl_c or key == ctrl_q { continue }
+      arbiter.type_text("\r{prefix}{key}")
+
+      // The readings take turns to throttle gpu7 and release it, wherever it is in the order.
+      is_throttled = read_file("live/limits")?.contains("gpu7 650") == true
+      send(if is_throttled { "storage 100\ngpu7 150\n" } else { "storage 100\ngpu7 900\n" })
+      expect not has_let_go(arbiter)
+      expect read_file("live/limits")?.contains("gpu7 650") == not is_throttled
+    }
   })
 }
