@@ -2,7 +2,6 @@
 
 ## Open questions
 - **Should one bad line stop all decisions?** It does, with a warning, since the rest of the file may be wrong too. So one sensor that reports -1 or 400.5, or one server that isn't in the rack file yet, leaves the rack unprotected. The alternative is to skip that line, and count its device at its limit.
-- **Should Ctrl-Z suspend a live arbiter?** It does, as in other terminal programs. No decisions are made until `fg`, and the folder stays locked. The alternative is to ignore that key with `--live`.
 
 ## What must always hold
 1. No device is ever throttled below its minimum, or allowed more than its maximum.

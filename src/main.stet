@@ -57,6 +57,9 @@ fn show(edit state: State, interval: Duration) {
   }
 
   view.show(edit state.app, title)
+
+  // Left to the screen, Ctrl-Z would suspend the program, and nothing would protect the rack.
+  if state.source is :live(_) { ui.intercept_keys(event => event is :key(:char('z'), :ctrl)) }
 }
 
 // Takes over the terminal, runs the view until it ends, and then puts the terminal back.
