@@ -44,6 +44,9 @@ pub fn App.new(take rack: Rack) -> App {
 pub fn App.resume(edit self, limits: [Watts?]) {
   require limits.size == @rack.devices.size
 
+  claim @rack.has_resumed(limits, old @rack)
+  claim self == App { ..old self, rack: @rack }
+
   @rack.resume(limits)
 }
 

@@ -86,6 +86,12 @@ fn LockedFolder.is_still_locked(self) -> Bool {
 
 // Starts over in a new folder. Another arbiter may have been there first, and left its limits.
 fn LockedFolder.reopen(edit self, edit app: App) {
+  claim if succeeds {
+    last watt_lines.parse returned saved and app.rack.has_resumed(saved, (old app).rack)
+  } else {
+    app == old app
+  }
+
   HeldLock.release()
   var rack = copy app.rack
   var next = LockedFolder.open(@path, edit rack)

@@ -1,6 +1,6 @@
 import file_details
 import system { FakeDisk }
-import ./samples { limits, rack_of }
+import ./samples { limits, names, rack_of }
 
 with Fs, Disk, FileInfo, FileControl = FakeDisk.new(), HeldLock = LockHolder.new()
 
@@ -315,4 +315,33 @@ test "a folder that's moved away and back is used again" {
   folder.poll(edit app, 8s)
   expect saved() == "a 400\nb 400\nc 300\n"
   expect io.lock("live/", 0s) fails io.Error { reason: :busy, .. }
+}
+
+type SavedLimit = Int where 0 <= it <= 500
+
+test "a new folder changes the limits that it holds, and nothing else" (
+  saved_limits: [SavedLimit?; 3],
+  moves: List<Bool>,
+) {
+  var (folder, app) = without_folder()
+  app.select(1)
+  for is_up in moves {
+    app.move_selected(if is_up { :up } else { :down })
+  }
+
+  before = copy app.rack
+
+  var lines = ""
+  for at in reverse 0..3 {
+    if saved_limits[at] is some(limit) { lines.add("{before.devices[at].name} {limit}\n") }
+  }
+
+  io.make_folders("live")
+  io.save("live/limits", lines)
+  folder.poll(edit app, 6s)
+  expect app.rack.policy == before.policy and app.rack.total() == before.total()
+  expect names(app.rack) == names(before) and saved() == watt_lines.format_limits(app.rack)
+  for at, device in app.rack.devices {
+    expect device.limit == min(max(Int(saved_limits[at] else before.devices[at].limit), 100), 400)
+  }
 }

@@ -56,21 +56,28 @@ pub type Decision =
 
 pub fn Rack.new(policy: Policy, take devices: List<Device>) -> Rack { Rack { policy, devices } }
 
+// Each saved limit has been taken up, within its device's range, and nothing else has changed.
+pub spec fn Rack.has_resumed(self, limits: [Watts?], before: Rack) -> Bool {
+  @policy == before.policy
+    and @devices.size == limits.size == before.devices.size
+    and every at, device in @devices {
+      is_same_device(device, before.devices[at])
+        and device.draw == before.devices[at].draw
+        and device.limit == match limits[at] {
+          none => before.devices[at].limit
+          some(saved) if saved < device.minimum => device.minimum
+          some(saved) if saved > device.maximum => device.maximum
+          some(saved) => saved
+        }
+    }
+}
+
 // Starts from the limits of an earlier run, for the devices that had one. A device's range may have
 // been edited since then, so a limit that's outside it moves to the nearer end.
 pub fn Rack.resume(edit self, limits: [Watts?]) {
   require limits.size == @devices.size
 
-  claim @policy == old @policy and @devices.size == limits.size
-  claim every at in 0..limits.size { is_same_device(@devices[at], (old @devices)[at]) }
-  claim every at, device in @devices {
-    match limits[at] {
-      none => device.limit == (old @devices)[at].limit
-      some(saved) if saved < device.minimum => device.limit == device.minimum
-      some(saved) if saved > device.maximum => device.limit == device.maximum
-      some(saved) => device.limit == saved
-    }
-  }
+  claim @has_resumed(limits, old self)
 
   for at, saved in limits {
     edit device = @devices[at]

@@ -226,3 +226,22 @@ test "a live arbiter keeps deciding after any key but the two that quit" {
     }
   })
 }
+
+test "a new folder's limits are taken up, higher or lower, and the order stays" {
+  is_raised = each(false, true)
+  on_readme_rack(saved_limits: "storage 300\ngpu7 500\n", scene: () => {
+    arbiter = start_live()
+    if is_raised {
+      arbiter.type_text("gpu7{shift_up}")
+      expect comes_to_show(arbiter, "1 gpu7")
+    }
+
+    make_folder_anew()
+    write_file("live/limits", "storage 200\ngpu7 600\n")
+    wait(300ms)
+    send("storage 200\ngpu7 600\n")
+    expect shows(arbiter, "800 of 900 W") and not shows(arbiter, " from ")
+    expect read_file("live/limits")
+      == if is_raised { "gpu7 600\nstorage 200\n" } else { "storage 200\ngpu7 600\n" }
+  })
+}
