@@ -1,7 +1,7 @@
 // What the operator is looking at, and what they can do to it. This module knows nothing about the
 // screen.
 import extra/fuzzy
-import ./rack { Decision, Rack, Watts }
+import ./rack { Decision, Rack, TotalWatts, Watts }
 
 pub const changes_kept = 3
 
@@ -51,9 +51,9 @@ pub fn App.resume(edit self, limits: [Watts?]) {
 }
 
 // The rack after one decision on these draws, and that decision.
-pub spec fn arbitrated(rack: Rack, draws: [Watts]) -> (Rack, Decision) {
+pub spec fn arbitrated(rack: Rack, draws: [Watts], unlisted: TotalWatts) -> (Rack, Decision) {
   var next = rack
-  decision = next.arbitrate(draws)
+  decision = next.arbitrate(draws, unlisted)
   (next, decision)
 }
 
@@ -62,15 +62,15 @@ pub spec fn is_same_place(a: App, b: App) -> Bool {
   a.selected == b.selected and a.query == b.query and a.matches == b.matches
 }
 
-pub fn App.take_reading(edit self, draws: [Watts]) {
+pub fn App.take_reading(edit self, draws: [Watts], unlisted: TotalWatts = 0) {
   require draws.size == @rack.devices.size
 
   // A reading gets exactly one decision, and doesn't disturb the operator.
-  claim @decision is some(made) and (@rack, made) == arbitrated(old @rack, draws)
+  claim @decision is some(made) and (@rack, made) == arbitrated(old @rack, draws, unlisted)
   claim is_same_place(self, old self) and @warning == old @warning
 
   limits = @rack.devices.map(device => device.limit)
-  decision = @rack.arbitrate(draws)
+  decision = @rack.arbitrate(draws, unlisted)
   @decision = decision
   if decision is :throttle(at) | :release(at) {
     device = @rack.devices[at]
@@ -87,7 +87,7 @@ pub spec fn App.has_decided_on(self, reports: [Watts?], before: Rack) -> Bool {
       @rack.devices[at].draw == (reports[at] else before.devices[at].limit)
     }
     and @decision is some(made)
-    and (@rack, made) == arbitrated(before, @rack.devices.map(device => device.draw))
+    and (@rack, made) == arbitrated(before, @rack.devices.map(device => device.draw), 0)
 }
 
 // Takes a reading that may leave devices out. Each of those is assumed to draw all that it's
@@ -183,6 +183,7 @@ pub fn App.move_selected(edit self, direction: Direction) {
 
   // It trades places with its neighbor, and no limit changes.
   claim @rack.policy == (old @rack).policy and @rack.devices.size == (old @rack).devices.size
+  claim @rack.unlisted == (old @rack).unlisted
   claim @rack.devices[old @selected] == (old @rack).devices[@selected]
   claim every at in 0..@rack.devices.size {
     if at != @selected and at != old @selected { @rack.devices[at] == (old @rack).devices[at] }

@@ -4,6 +4,9 @@
 // The upper end is far beyond any rack. It's only there so that sums can't overflow.
 pub type Watts = Int where 0 <= it <= 1_000_000_000, "has to be from 0 to 1,000,000,000 watts"
 
+// What any number of servers draw between them.
+pub type TotalWatts = Int where it >= 0
+
 pub type Policy { pub readonly cap: Watts, pub readonly step: Watts, pub readonly margin: Watts }
   claim @step >= 1
   // With a smaller margin, a release could go over the cap, and be taken back at once.
@@ -43,8 +46,13 @@ pub fn Device.has_room(self) -> Bool { @limit > @minimum and @draw > @minimum }
 
 pub fn Device.is_throttled(self) -> Bool { @limit < @maximum }
 
-// `devices` is in order of priority, with the highest first.
-pub type Rack { pub readonly policy: Policy, pub readonly devices: List<Device> }
+pub type Rack {
+  pub readonly policy: Policy,
+  // These are in order of priority, with the highest first.
+  pub readonly devices: List<Device>,
+  // What was last reported by servers that share the feed, but aren't among the devices.
+  pub readonly unlisted: TotalWatts = 0,
+}
 
 // A device is identified by its position in the order of priority.
 pub type Decision =
@@ -59,6 +67,7 @@ pub fn Rack.new(policy: Policy, take devices: List<Device>) -> Rack { Rack { pol
 // Each saved limit has been taken up, within its device's range, and nothing else has changed.
 pub spec fn Rack.has_resumed(self, limits: [Watts?], before: Rack) -> Bool {
   @policy == before.policy
+    and @unlisted == before.unlisted
     and @devices.size == limits.size == before.devices.size
     and every at, device in @devices {
       is_same_device(device, before.devices[at])
@@ -85,10 +94,10 @@ pub fn Rack.resume(edit self, limits: [Watts?]) {
   }
 }
 
-pub fn Rack.total(self) -> Int { @devices.sum(device => device.draw) }
+pub fn Rack.total(self) -> i128 { i128(@devices.sum(device => Int(device.draw))) + @unlisted }
 
 // This is negative when the rack is over its cap.
-pub fn Rack.headroom(self) -> Int { @policy.cap - @total() }
+pub fn Rack.headroom(self) -> i128 { @policy.cap - @total() }
 
 spec fn can_give_up(device: Device, draw: Int) -> Bool { min(draw, device.limit) > device.minimum }
 
@@ -105,11 +114,12 @@ pub spec fn is_same_device(a: Device, b: Device) -> Bool {
 }
 
 // Takes one reading, which has a draw for each device in order, and makes one decision on it.
-pub fn Rack.arbitrate(edit self, draws: [Watts]) -> Decision {
+// `unlisted` counts toward the total, though none of it can be throttled.
+pub fn Rack.arbitrate(edit self, draws: [Watts], unlisted: TotalWatts = 0) -> Decision {
   require draws.size == @devices.size
 
   spec before = old @devices
-  spec spare = (old @policy).cap - draws.sum()
+  spec spare = (old @policy).cap - draws.sum() - unlisted
 
   // Over the cap, the lowest priority that has something to give up is throttled.
   claim (result is :throttle(_) | :exhausted) == (spare < 0)
@@ -143,7 +153,12 @@ pub fn Rack.arbitrate(edit self, draws: [Watts]) -> Decision {
       and is_same_device(@devices[at], before[at])
   }
 
+  // The total that's shown is the one that was decided on.
+  claim @unlisted == unlisted
+  claim if @total() returns total { total == draws.sum() + unlisted }
+
   @record(draws)
+  @unlisted = unlisted
   decision = @decide()
   @apply(decision)
   decision
@@ -184,7 +199,8 @@ pub fn Rack.swap_with_next(edit self, upper: Size) {
   require upper + 1 < @devices.size
 
   // The two keep their limits, and nothing else changes.
-  claim @policy == old @policy and @devices.size == (old @devices).size
+  claim @policy == old @policy and @unlisted == old @unlisted
+  claim @devices.size == (old @devices).size
   claim @devices[upper] == (old @devices)[upper + 1]
     and @devices[upper + 1] == (old @devices)[upper]
   claim every at in 0..@devices.size {

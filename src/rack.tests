@@ -59,6 +59,14 @@ test "a device takes its limit with it when it moves, and the next decision uses
   expect limits(rack) == [400, 350, 350]
 }
 
+test "servers that aren't listed count toward that reading's total, however much they draw" {
+  var rack = rack_of(["a", "b"])
+  expect rack.arbitrate([400, 400], 200) == :hold
+  expect rack.arbitrate([400, 400], 3_000_000_000) == :throttle(1) and rack.total() == 3_000_000_800
+  expect rack.arbitrate([400, 350], 150) == :hold
+  expect rack.arbitrate([400, 350]) == :release(1) and rack.total() == 750
+}
+
 test "a rack with no devices holds" {
   var rack = rack_of([])
   expect rack.arbitrate([]) == :hold

@@ -2,7 +2,7 @@
 // a rack through any number of decisions, and returns whether it behaved. The program itself never
 // calls them.
 import ./app { App, arbitrated }
-import ./rack { Rack, Watts }
+import ./rack { Rack, TotalWatts, Watts }
 
 // Which ways the limits have been seen to move.
 type Moves { has_fallen: Bool = false, has_risen: Bool = false }
@@ -26,17 +26,22 @@ fn Moves.note(edit self, before: Rack, after: Rack) {
 }
 
 // While the same reading keeps coming, limits only fall or only rise.
-pub fn never_flaps_on_steady_reading(take rack: Rack, draws: [Watts], rounds: Size) -> Bool {
+pub fn never_flaps_on_steady_reading(
+  take rack: Rack,
+  draws: [Watts],
+  unlisted: TotalWatts,
+  rounds: Size,
+) -> Bool {
   require draws.size == rack.devices.size
   claim result
 
   var moves = Moves {}
   for _ in 0..rounds {
-    invariant if moves.has_fallen { draws.sum() > rack.policy.cap }
-    invariant if moves.has_risen { draws.sum() <= rack.policy.cap }
+    invariant if moves.has_fallen { draws.sum() + unlisted > rack.policy.cap }
+    invariant if moves.has_risen { draws.sum() + unlisted <= rack.policy.cap }
 
     before = copy rack
-    _ = rack.arbitrate(draws)
+    _ = rack.arbitrate(draws, unlisted)
     moves.note(before, rack)
   }
 
@@ -54,23 +59,30 @@ fn draws_under(rack: Rack, demands: [Watts]) -> List<Watts> {
 
 // A real reading follows the limits, so a release raises the next one. Even so, while the devices
 // keep wanting the same, limits only fall or only rise, and no release goes over the cap.
-pub fn never_flaps_on_steady_load(take rack: Rack, demands: [Watts], rounds: Size) -> Bool {
+pub fn never_flaps_on_steady_load(
+  take rack: Rack,
+  demands: [Watts],
+  unlisted: TotalWatts,
+  rounds: Size,
+) -> Bool {
   require demands.size == rack.devices.size
   claim result
 
   var moves = Moves {}, draws = draws_under(rack, demands)
   for _ in 0..rounds {
     invariant every at in 0..demands.size { draws[at] == min(demands[at], rack.devices[at].limit) }
-    invariant if moves.has_fallen { rack.policy.cap - draws.sum() < rack.policy.step }
-    invariant if moves.has_risen { draws.sum() <= rack.policy.cap }
+    invariant if moves.has_fallen { rack.policy.cap - draws.sum() - unlisted < rack.policy.step }
+    invariant if moves.has_risen { draws.sum() + unlisted <= rack.policy.cap }
 
     before = copy rack
-    decision = rack.arbitrate(draws)
+    decision = rack.arbitrate(draws, unlisted)
     moves.note(before, rack)
     next = draws_under(rack, demands)
     prove if decision is :throttle(at) | :release(at) { next == draws.with_item_at(at, next[at]) }
     draws = next
-    if moves.has_risen and draws.sum(draw => Int(draw)) > rack.policy.cap { return false }
+    if moves.has_risen and draws.sum(draw => Int(draw)) > rack.policy.cap - unlisted {
+      return false
+    }
   }
 
   not (moves.has_fallen and moves.has_risen)
@@ -163,7 +175,7 @@ fn take_steady_reports(edit app: App, habits: [Habit]) {
   app.take_reports(reports_under(app.rack, habits))
   prove app.rack.devices.map(device => device.draw) == draws
   spec made = app.decision else :hold
-  prove (app.rack, made) == arbitrated(start, draws)
+  prove (app.rack, made) == arbitrated(start, draws, 0)
   prove app.rack.policy == start.policy
   spec next = counted_under(app.rack, habits)
   prove if made is :throttle(at) | :release(at) { next == draws.with_item_at(at, next[at]) }

@@ -11,9 +11,9 @@ fn devices_for(loads: [Load]) -> List<Device> {
 
 // Decides until there's nothing more to do, and returns the last decision. Each decision before
 // that moves a limit by a watt at least, and always the same way.
-fn settle(edit rack: Rack, demands: [Watts]) -> Decision {
+fn settle(edit rack: Rack, demands: [Watts], unlisted: TotalWatts = 0) -> Decision {
   for _ in 0..=rack.devices.sum(device => device.maximum - device.minimum) {
-    decision = rack.arbitrate(draws_under(rack, demands))
+    decision = rack.arbitrate(draws_under(rack, demands), unlisted)
     if decision is :hold | :exhausted { return decision }
   }
 
@@ -25,16 +25,17 @@ test "a steady load ends up under the cap, unless the minimums don't allow it" (
   cap: u8,
   step: Small,
   extra_margin: Small,
+  unlisted: Small,
 ) {
   var rack = Rack.new(Policy.new(cap, step + 1, step + 1 + extra_margin), devices_for(loads))
   first: List<Watts> = loads.map(load => load.demand)
   later: List<Watts> = loads.map(load => load.later_demand)
   for demands in [first, later] {
-    expect never_flaps_on_steady_load(rack, demands, 10)
-    expect never_flaps_on_steady_reading(rack, demands, 10)
+    expect never_flaps_on_steady_load(rack, demands, unlisted, 10)
+    expect never_flaps_on_steady_reading(rack, demands, unlisted, 10)
 
-    least = List.filled_by(loads.size, at => min(demands[at], loads[at].minimum)).sum()
-    expect settle(edit rack, demands) == if least <= cap { :hold } else { :exhausted }
+    least = List.filled_by(loads.size, at => min(demands[at], loads[at].minimum)).sum() + unlisted
+    expect settle(edit rack, demands, unlisted) == if least <= cap { :hold } else { :exhausted }
     expect rack.total() <= max(Int(cap), least)
     expect rack.headroom() <= rack.policy.margin
       or rack.devices.all(device => device.limit == device.maximum)
