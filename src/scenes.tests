@@ -43,11 +43,13 @@ fn start_live(options: Str = "") -> HostProcess {
   arbiter
 }
 
-fn shows(arbiter: HostProcess, text: Str) -> Bool {
+fn screen(arbiter: HostProcess) -> Text {
   var pane = tui.Pane.new(80, 24, 0)
   _ = pane.push(arbiter.terminal_output().bytes)
-  pane.frame(0).text().contains(text)
+  pane.frame(0).text()
 }
+
+fn shows(arbiter: HostProcess, text: Str) -> Bool { screen(arbiter).contains(text) }
 
 fn comes_to_show(arbiter: HostProcess, text: Str) -> Bool {
   becomes_true(1s, () => shows(arbiter, text))
@@ -243,5 +245,87 @@ test "a new folder's limits are taken up, higher or lower, and the order stays" 
     expect shows(arbiter, "800 of 900 W") and not shows(arbiter, " from ")
     expect read_file("live/limits")
       == if is_raised { "gpu7 600\nstorage 200\n" } else { "storage 200\ngpu7 600\n" }
+  })
+}
+
+// Returns the rows between the total and the rule above the table.
+fn warning(arbiter: HostProcess) -> List<Text> {
+  rows = screen(arbiter).lines().map(row => "{row.trim()}")
+  copy rows[2..rows.find_where(row => row.starts_with("─")) else panic("there's a rule")]
+}
+
+const skipped_line_1 = "Skipped line 1, the first that isn't a name, a space and whole watts"
+const storage_left_out = "No reading, so counted at limit: storage"
+
+test "a failed sensor counts at its limit, with a warning that goes with the next clean reading" {
+  watts = each("-1", "280.5", "N/A")
+  on_readme_rack(() => {
+    arbiter = start_live()
+    send("storage {watts}\ngpu7 690\n")
+    expect read_file("live/limits") == "storage 300\ngpu7 650\n"
+    expect shows(arbiter, "990 of 900 W") and warning(arbiter) == [skipped_line_1, storage_left_out]
+    send("storage 200\ngpu7 650\n")
+    expect read_file("live/limits") == "storage 300\ngpu7 650\n"
+    expect shows(arbiter, "850 of 900 W") and warning(arbiter).is_empty()
+  })
+}
+
+test "a device with two good lines counts at its limit" {
+  on_readme_rack(() => {
+    arbiter = start_live()
+    send("storage 100\nstorage 120\ngpu7 690\n")
+    expect read_file("live/limits") == "storage 300\ngpu7 650\n"
+    expect shows(arbiter, "990 of 900 W") and warning(arbiter) == [storage_left_out]
+  })
+}
+
+test "a device's bad line doesn't spoil its good one" {
+  on_readme_rack(() => {
+    arbiter = start_live()
+    send("storage N/A\nstorage 120\ngpu7 690\n")
+    expect shows(arbiter, "810 of 900 W") and warning(arbiter) == [skipped_line_1]
+    expect read_file("live/limits") == "storage 300\ngpu7 700\n"
+  })
+}
+
+test "a server that isn't in the rack adds to the total, and gets no row and no limit" {
+  on_readme_rack(() => {
+    arbiter = start_live()
+    send("storage 200\ngpu7 650\ngpu9 60\ngpu9 40\n")
+    expect read_file("live/limits") == "storage 300\ngpu7 650\n"
+    expect shows(arbiter, "950 of 900 W") and screen(arbiter).count("gpu9") == 1
+    expect warning(arbiter) == ["Not in the rack, but counted: gpu9"]
+    send("storage 100\ngpu7 150\ngpu9 2000\n")
+    expect shows(arbiter, "OVER by 1350 W, and nothing is left to throttle")
+    expect read_file("live/limits") == "storage 300\ngpu7 650\n"
+  })
+}
+
+test "a server that isn't in the rack holds back a release" {
+  on_readme_rack(saved_limits: "storage 300\ngpu7 500\n", scene: () => {
+    arbiter = start_live()
+    send("storage 200\ngpu7 500\ngpu9 100\n")
+    expect shows(arbiter, "800 of 900 W") and read_file("live/limits") == "storage 300\ngpu7 500\n"
+    send("storage 200\ngpu7 500\ngpu9 99\n")
+    expect read_file("live/limits") == "storage 300\ngpu7 550\n"
+  })
+}
+
+test "a reading is refused whole if it gives no device a draw, or has no final newline" {
+  readings =
+    each("gpu9 2000\n", "storage N/A\ngpu7 N/A\n", "gpu7 690\ngpu7 690\n", "storage 280\ngpu7 690")
+  on_readme_rack(() => {
+    arbiter = start_live()
+    send(readings)
+    expect shows(arbiter, "Not arbitrating: in readings") and shows(arbiter, "? of 900 W")
+    expect read_file("live/limits") == "storage 300\ngpu7 700\n"
+  })
+}
+
+test "a line that a reading may have still stops the start, if it's in the saved limits" {
+  saved_limits = "gpu7 500\n" + each("gpu9 100\n", "storage -1\n", "gpu7 500\n")
+  on_readme_rack(saved_limits: saved_limits, scene: () => {
+    arbiter = start_command("rack.json --live live", has_terminal: true)
+    expect arbiter.wait_for_exit(1s) == 1 and read_file("live/limits") == saved_limits
   })
 }
