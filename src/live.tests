@@ -345,3 +345,85 @@ test "a new folder changes the limits that it holds, and nothing else" (
     expect device.limit == min(max(Int(saved_limits[at] else before.devices[at].limit), 100), 400)
   }
 }
+
+// The first three are the rack's devices.
+type Server = a | b | c | new1 | new2
+type Draw = Int where 0 <= it <= 600
+
+table BadWatts | text: Str {
+  negative     | " -1"
+  signed       | " +1"
+  fraction     | " 280.5"
+  word         | " N/A"
+  too_large    | " 1000000001"
+  after_tab    | "\t100"
+  missing      | ""
+}
+
+type Line = good(Server, Draw) | huge(Server) | bad(Server, BadWatts) | blank
+
+fn Line.text(self) -> Text {
+  match self {
+    :good(server, draw) => "{server.name} {draw}\n"
+    :huge(server) => "{server.name} 1000000000\r\n"
+    :bad(server, watts) => "{server.name}{watts.text}\n"
+    :blank => " \n"
+  }
+}
+
+fn good_draws(lines: [Line], server: Server) -> List<Int> {
+  lines.filter_map(line => match line {
+    :good(named, draw) if named == server => some(Int(draw))
+    :huge(named) if named == server => some(1_000_000_000)
+    else => none
+  })
+}
+
+// A plain model of a decision on the sample rack.
+fn limits_after(take limits: List<Int>, draws: [Int], total: Int) -> List<Int> {
+  if total > 1000 and [2, 1, 0].first_where(at => min(limits[at], draws[at]) > 100) is some(at) {
+    limits[at] -= 50
+  }
+
+  if total < 900 and limits.find_where(limit => limit < 400) is some(at) { limits[at] += 50 }
+  limits
+}
+
+test "a reading with a draw for any device gets one decision, whatever else it holds" (
+  readings: List<List<Line>>,
+) {
+  var arbiter = started(), expected: List<Int> = [400, 400, 400]
+  for lines in readings {
+    arbiter.receive(lines.map(line => line.text()).join(""))
+    arbiter.poll()
+
+    devices = [Server.a, :b, :c]
+    left_out = devices.filter(device => good_draws(lines, device).size != 1)
+    warning = arbiter.app.warning
+    if left_out.size < 3 {
+      draws = List.filled_by(3, at => {
+        if left_out.has(devices[at]) { expected[at] } else { good_draws(lines, devices[at])[0] }
+      })
+
+      total = draws.sum() + good_draws(lines, :new1).sum() + good_draws(lines, :new2).sum()
+      expected = limits_after(expected, draws, total)
+      expect arbiter.app.rack.total() == total and not warning.contains("Not arbitrating")
+
+      // The warning gives the first skipped line, and each name that it should, once.
+      words = warning.replace(",", "").replace("\n", " ").words().list()
+      skipped = lines.find_where(line => line is :bad(_, _)).map(at => at + 1)
+      expect words.filter_map(word => word.to_int()).first() == skipped
+      listed = warning.lines()
+        .filter_map(line => line.cut(':').1)
+        .flat_map(names => { names.split(',').map(name => "{name.trim()}") })
+
+      unlisted = [Server.new1, :new2].filter(server => not good_draws(lines, server).is_empty())
+      expect listed.sorted() == (left_out + unlisted).map(server => "{server.name}")
+      expect warning.is_empty() == (skipped is none and listed.is_empty())
+    } else if lines.any(line => line is not :blank) {
+      expect warning.starts_with("Not arbitrating")
+    }
+
+    expect saved() == "a {expected[0]}\nb {expected[1]}\nc {expected[2]}\n"
+  }
+}
