@@ -1,18 +1,19 @@
 # Notes
 
 ## Open questions
-- **Should one bad line stop all decisions?** It does, with a warning, since the rest of the file may be wrong too. So one sensor that reports -1 or 400.5, or one server that isn't in the rack file yet, leaves the rack unprotected. The alternative is to skip that line, and count its device at its limit.
+- **Should a device flap if its neighbor's line is bad only now and then?** It can, even under a steady load. With storage at 100 W of its 300, `storage N/A` throttles gpu7, the next `storage 100` releases it, and so on, since each reading is decided by the same rules and with no history. So rule 5 holds while the same lines stay bad. The alternative is to hold back releases for some time after a bad line, which rule 6 forbids.
+- **What should a bad line count as, if its server isn't in the rack?** As nothing, since there's no limit to count. So while `gpu9 N/A` lasts, gpu9's real draw is missing from the total, and a release can take the feed over its cap. The only sign is the warning of a skipped line. Adding that server to the rack file closes the gap.
 
 ## What must always hold
 1. No device is ever throttled below its minimum, or allowed more than its maximum.
 2. Over the cap, the lowest-priority device that still has power to give up is throttled. Nothing is throttled otherwise.
 3. One decision changes one device, by one step at most, in whole watts.
-4. Power is given back only when the headroom exceeds the release margin, and giving it back doesn't push a steady load over the cap.
-5. On a steady reading or a steady load, no device flaps between two levels, even if some are left out of the readings.
+4. Power is given back only when the headroom exceeds the release margin, and giving it back doesn't push a steady load over the cap, even with bad lines and servers that aren't in the rack.
+5. On a steady reading or a steady load, no device flaps between two levels, even with devices left out, bad lines and servers that aren't in the rack.
 6. The same readings, limits and priorities always give the same decision.
 7. Moving a device changes only its place in the order, and it's the selected device that moves.
 8. A steady load ends up under the cap, unless the minimums don't allow it.
-9. A reading gets one decision at most, and never disturbs the operator's selection or search.
+9. A reading with a final newline and a draw for at least one of the rack's devices gets exactly one decision, whatever else it holds, by the same rules as any other. No reading gets more, or disturbs the operator's selection or search.
 10. Each decision starts from the limits that the collector was last sent, even if the disk fails.
 
 ## Other rules
@@ -30,11 +31,11 @@
 - A name is shown in full, and wraps if it has to. Typing a whole name always selects that device.
 - A search of only spaces matches nothing. A search is cut off 100 bytes past the length of the longest name.
 - After a search that matches nothing, the priority keys do nothing until it's corrected or cleared. A move or a new selection ends a search.
-- Devices start at their maximums, unless `limits` has a line for them. A saved limit outside a device's range moves to the nearer end. A `limits` that's a link or anything else but a plain file, is malformed, or names a device that isn't in the rack, stops the program from starting.
+- Devices start at their maximums, unless `limits` has a line for them. A saved limit outside a device's range moves to the nearer end. A `limits` that's a link or anything else but a plain file, is malformed, or names a device twice or one that isn't in the rack, stops the program from starting.
 - A `readings` file that's there at the start is of unknown age, and isn't used. Nor is an empty one.
-- A device that a reading leaves out counts as drawing its limit, with a warning.
-- A reading with a malformed line, an unknown or repeated name, or no final newline is refused whole. The limits hold, with a warning, as they do after 10 s with no new reading.
-- The 10 s are checked at each look for a reading, so with a long `--every` that warning comes later. A warning about the files stays until the next reading is used, or another warning replaces it.
+- After a reading that's refused whole, the limits hold, with a warning, as they do after 10 s with no new reading.
+- In a reading, all that comes before a line's last space is the name, however odd. So `gpu7 690 5` is 5 W for a server that isn't in the rack.
+- The 10 s are checked at each look for a reading, so with a long `--every` that warning comes later. A warning about the files stays until the next reading is used, or another warning replaces it. A failed sync adds to a reading's warning instead.
 - A decision that can't be written to `limits` isn't shown as made. It's tried again, with a warning. One that's written but can't be synced counts, with a warning that a power cut may undo it.
 - Only one arbiter can use a folder at a time. If the folder is made anew, the arbiter starts over in it at its next look, with the limits that it finds there, or else its own. As at a start, it doesn't use a reading that's already there. If another arbiter got there first, it waits with a warning.
 - The exit code is 0 after Ctrl-Q, 130 after Ctrl-C, 2 for a wrong command line and 1 if it can't start.

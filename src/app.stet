@@ -2,6 +2,7 @@
 // screen.
 import extra/fuzzy
 import ./rack { Decision, Rack, TotalWatts, Watts }
+import ./watt_lines { Reading }
 
 pub const changes_kept = 3
 
@@ -23,7 +24,7 @@ pub type App {
   pub readonly decision: Decision? = none,
   // The latest changes, with the newest first.
   pub readonly changes: List<Change> = [],
-  // What's wrong with the readings, if anything.
+  // What's wrong with the readings, if anything, with a line for each thing.
   pub warning: Text = "",
 }
   claim @selected < @rack.devices.size
@@ -79,41 +80,59 @@ pub fn App.take_reading(edit self, draws: [Watts], unlisted: TotalWatts = 0) {
   }
 }
 
-// Each device counts as drawing what it reported, or else the limit that it had before, and those
-// draws have had exactly one decision.
-pub spec fn App.has_decided_on(self, reports: [Watts?], before: Rack) -> Bool {
-  @rack.devices.size == reports.size == before.devices.size
-    and every at in 0..reports.size {
-      @rack.devices[at].draw == (reports[at] else before.devices[at].limit)
+// Each device counts as drawing what it reported, or else the limit that it had before. Those
+// draws, and the watts of every server that isn't in the rack, have had exactly one decision.
+pub spec fn App.has_decided_on(self, reading: Reading, before: Rack) -> Bool {
+  @rack.devices.size == reading.reports.size == before.devices.size
+    and every at in 0..reading.reports.size {
+      @rack.devices[at].draw == (reading.reports[at] else before.devices[at].limit)
     }
+    and @rack.unlisted == reading.unlisted.sum(server => Int(server.watts))
     and @decision is some(made)
-    and (@rack, made) == arbitrated(before, @rack.devices.map(device => device.draw), 0)
+    and (@rack, made)
+      == arbitrated(before, @rack.devices.map(device => device.draw), @rack.unlisted)
 }
 
 // Takes a reading that may leave devices out. Each of those is assumed to draw all that it's
 // allowed, so that the rest of the rack stays protected.
-pub fn App.take_reports(edit self, reports: [Watts?]) {
-  require reports.size == @rack.devices.size
+pub fn App.take_reports(edit self, reading: Reading) {
+  require reading.reports.size == @rack.devices.size
 
-  claim @has_decided_on(reports, old @rack)
+  claim @has_decided_on(reading, old @rack)
   claim is_same_place(self, old self)
 
-  // There's a warning if, and only if, a device was left out.
-  claim @warning.is_empty() == every report in reports { report is not none }
+  // There's a warning if, and only if, the reading isn't clean.
+  claim @warning.is_empty()
+    == (reading.first_skipped is none
+      and reading.unlisted.is_empty()
+      and every report in reading.reports { report is not none })
 
   var draws = List<Watts>(), silent = List<Text>()
   for at, device in @rack.devices {
-    draws.push(reports[at] else device.limit)
-    if reports[at] is none { silent.push(device.name) }
+    draws.push(reading.reports[at] else device.limit)
+    if reading.reports[at] is none { silent.push(device.name) }
   }
 
-  @warning = if silent.is_empty() {
-    ""
-  } else {
-    "No reading, so counted at limit: {silent.join(", ")}"
+  @warning = ""
+  if reading.first_skipped is some(number) {
+    @add_warning("Skipped line {number}, the first that isn't a name, a space and whole watts")
   }
 
-  @take_reading(draws)
+  if not silent.is_empty() {
+    @add_warning("No reading, so counted at limit: {silent.join(", ")}")
+  }
+
+  if not reading.unlisted.is_empty() {
+    names = Set.of(reading.unlisted.map(server => server.name)).keys()
+    @add_warning("Not in the rack, but counted: {names.join(", ")}")
+  }
+
+  @take_reading(draws, reading.unlisted.sum(server => Int(server.watts)))
+}
+
+pub fn App.add_warning(edit self, line: Str) {
+  if not @warning.is_empty() { @warning.add("\n") }
+  @warning.add(line)
 }
 
 pub fn App.select(edit self, position: Size) {

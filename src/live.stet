@@ -87,7 +87,7 @@ fn LockedFolder.is_still_locked(self) -> Bool {
 // Starts over in a new folder. Another arbiter may have been there first, and left its limits.
 fn LockedFolder.reopen(edit self, edit app: App) {
   claim if succeeds {
-    last watt_lines.parse returned saved and app.rack.has_resumed(saved, (old app).rack)
+    last watt_lines.parse_limits returned saved and app.rack.has_resumed(saved, (old app).rack)
   } else {
     app == old app
   }
@@ -115,7 +115,7 @@ fn start(folder: Path, edit rack: Rack) -> Feed {
   }
 
   // Saved limits are overwritten only once they have been understood, and by the ones in force.
-  claim before io.save(_, _, _) { watt_lines.parse returned _ }
+  claim before io.save(_, _, _) { watt_lines.parse_limits returned _ }
   claim if succeeds {
     any io.save(_, saved, _) returned _ { saved == watt_lines.format_limits(rack).bytes }
   }
@@ -127,7 +127,7 @@ fn start(folder: Path, edit rack: Rack) -> Feed {
   }
 
   saved = io.read_text(path) catch io.Error { reason: :missing, .. } { "" }
-  rack.resume(watt_lines.parse(saved, rack))
+  rack.resume(watt_lines.parse_limits(saved, rack))
   io.save(path, watt_lines.format_limits(rack))
   Feed { last_used: io.stat("{folder}/readings") }
 }
@@ -135,7 +135,7 @@ fn start(folder: Path, edit rack: Rack) -> Feed {
 // Makes a decision if there's a new reading.
 fn Feed.poll(edit self, folder: Path, edit app: App, now: Duration) {
   // A panic would leave the rack without a decision. The total of the draws can overflow, but only
-  // with billions of devices.
+  // with billions of lines.
   claim never panics except [prelude.Slice.sum]
 
   claim before io.File.read_all(_, _) { last io.stat returned found and is_safe_to_read(found) }
@@ -153,7 +153,7 @@ fn Feed.poll(edit self, folder: Path, edit app: App, now: Duration) {
     or (@used_at == now and last io.File.stat returned version and @last_used == version)
 
   // What's sent is the decision on what was read, and a decision that isn't sent changes nothing.
-  claim after watt_lines.parse(_, _) returned _ { send_limits called }
+  claim after watt_lines.parse_reading(_, _) returned _ { send_limits called }
   claim before io.rename(from, to, _) {
     last io.stage(path, _, draft, _) returned _ and from == draft and to == path
   }
@@ -162,7 +162,8 @@ fn Feed.poll(edit self, folder: Path, edit app: App, now: Duration) {
     or (last io.stage(_, sent, _, _) returned _
       and sent == watt_lines.format_limits(app.rack).bytes)
   claim not io.rename returned _
-    or (last watt_lines.parse returned reports and app.has_decided_on(reports, (old app).rack))
+    or (last watt_lines.parse_reading returned reading
+      and app.has_decided_on(reading, (old app).rack))
   claim io.rename returned _
     or (self == old self
       and app.rack == (old app).rack
@@ -176,6 +177,7 @@ fn Feed.poll(edit self, folder: Path, edit app: App, now: Duration) {
     app.warning = match e {
       io.Error(reason) => "Not arbitrating: {reason}"
       watt_lines.BadLine(reason) => "Not arbitrating: in readings, {reason}"
+      watt_lines.NoDraws(reason) => "Not arbitrating: in readings, {reason}"
     }
 
     return
@@ -203,12 +205,14 @@ fn Feed.use_new_reading(edit self, folder: Path, edit app: App, now: Duration) {
 
   // The decision counts exactly when it's sent, so the next one starts from what the collector has.
   var next = copy app
-  next.take_reports(watt_lines.parse(text, app.rack))
+  next.take_reports(watt_lines.parse_reading(text, app.rack))
   send_limits(folder, next.rack)
   app = next
   (@last_used, @used_at) = (version, now)
 
-  io.sync(folder) catch e { app.warning = "A power cut may undo the latest limits: {e}" }
+  io.sync(folder) catch e {
+    app.add_warning("A power cut may undo the latest limits: {e}")
+  }
 }
 
 // Replaces the file `limits`, and leaves the folder to be synced. If this fails, the file is as it

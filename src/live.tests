@@ -154,12 +154,13 @@ test "the limits of an earlier run outlast a power cut during or after a start" 
   expect limits(started().app.rack) == [400, 400, 350]
 }
 
-test "a reading that isn't UTF-8 is refused with a warning" {
+test "a name that isn't UTF-8 is one that isn't in the rack" {
   var arbiter = started()
   io.save("live/readings", concat(["a 400\nb", [0xff], " 400\n"]))
   arbiter.poll()
-  expect arbiter.app.warning.starts_with("Not arbitrating: in readings, line 2")
-  expect arbiter.app.decision is none
+  expect arbiter.app.warning
+    == "No reading, so counted at limit: b, c\nNot in the rack, but counted: b\u{fffd}"
+  expect arbiter.app.rack.total() == 1600 and saved() == "a 400\nb 400\nc 350\n"
 }
 
 test "whichever call of the disk fails, the retry leaves the device one step down and no more" {
@@ -190,9 +191,9 @@ test "an empty or blank file isn't a reading, and doesn't put off the warning" {
   expect arbiter.app.warning == "Not arbitrating: no new reading for 10 s"
 }
 
-test "a reading is refused whole, and the next good one is used" {
+test "a reading that may be cut short is refused whole, and the next good one is used" {
   var arbiter = started()
-  arbiter.receive(overloaded + each("z 1\n", "a 1\n", "c\n", "c 1"))
+  arbiter.receive(overloaded + each("z 1", "a 1", "c", "c 1"))
   expect arbiter.app.warning.starts_with("Not arbitrating: in readings, line 4")
   expect saved() == "a 400\nb 400\nc 400\n"
   arbiter.receive(overloaded)
@@ -218,6 +219,14 @@ test "a throttle that the collector has applied isn't taken back because a sync 
   // That leaves 30 W spare, which is inside the margin.
   arbiter.receive("a 300\nb 320\nc 350\n")
   expect saved() == "a 400\nb 400\nc 350\n" and arbiter.app.warning == ""
+}
+
+test "a sync that fails doesn't hide what was wrong with the reading" {
+  var arbiter = started()
+  io.save("live/readings", "{overloaded}z 1\n")
+  Fs.syncs_before_failure = 2
+  arbiter.poll()
+  expect arbiter.app.warning.starts_with("Not in the rack, but counted: z\nA power cut may undo")
 }
 
 test "a decision that's shown with no warning outlasts a power cut" {

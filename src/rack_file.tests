@@ -57,7 +57,7 @@ test "a name with a byte order mark is refused" {
 
 fn expect_limits_to_read_back(name: Text) {
   rack = parse(valid.replace(`"storage"`, json.encode(name))) catch _ { return }
-  expect watt_lines.parse(watt_lines.format_limits(rack), rack) == [300, 700]
+  expect watt_lines.parse_limits(watt_lines.format_limits(rack), rack) == [300, 700]
 }
 
 test "any name that's accepted can be read back from the limits" (name: Text) {

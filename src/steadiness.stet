@@ -3,6 +3,7 @@
 // calls them.
 import ./app { App, arbitrated }
 import ./rack { Rack, TotalWatts, Watts }
+import ./watt_lines { Reading, Unlisted }
 
 // Which ways the limits have been seen to move.
 type Moves { has_fallen: Bool = false, has_risen: Bool = false }
@@ -143,13 +144,22 @@ proof fn one_step_fewer(room: Int, step: Int) {
   claim max(room - step, 0).ceil_div(step) == room.ceil_div(step) - 1
 }
 
+// What else is in each live reading.
+pub data Rest { unlisted: List<Unlisted>, first_skipped: Int? }
+
+// What the servers that aren't in the rack leave of its cap. It may be negative.
+spec fn Rest.leaves(self, rack: Rack) -> Int {
+  rack.policy.cap - @unlisted.sum(server => Int(server.watts))
+}
+
 // Gives the app one reading. The two proofs below are built on what that does.
-fn take_steady_reports(edit app: App, habits: [Habit]) {
+fn take_steady_reports(edit app: App, habits: [Habit], rest: Rest) {
   require habits.size == app.rack.devices.size
 
   spec start = old app.rack
+  spec cap = rest.leaves(start)
   spec least = counted_at_minimums(start, habits)
-  spec spare = start.policy.cap - counted_under(start, habits).sum()
+  spec spare = cap - counted_under(start, habits).sum()
   claim app.rack.policy == start.policy and app.rack.devices.size == habits.size
   claim counted_at_minimums(app.rack, habits) == least
 
@@ -161,9 +171,9 @@ fn take_steady_reports(edit app: App, habits: [Habit]) {
 
   // The headroom of the next reading is within a step of this one's.
   claim if spare < 0 {
-    spare <= start.policy.cap - counted_under(app.rack, habits).sum() <= spare + start.policy.step
+    spare <= cap - counted_under(app.rack, habits).sum() <= spare + start.policy.step
   } else {
-    0 <= start.policy.cap - counted_under(app.rack, habits).sum() <= spare
+    0 <= cap - counted_under(app.rack, habits).sum() <= spare
   }
 
   // Over the cap, a step is used up, unless it would do no good.
@@ -172,10 +182,11 @@ fn take_steady_reports(edit app: App, habits: [Habit]) {
   }
 
   spec draws = counted_under(start, habits)
-  app.take_reports(reports_under(app.rack, habits))
+  reports = reports_under(app.rack, habits)
+  app.take_reports(Reading { reports, unlisted: rest.unlisted, first_skipped: rest.first_skipped })
   prove app.rack.devices.map(device => device.draw) == draws
   spec made = app.decision else :hold
-  prove (app.rack, made) == arbitrated(start, draws, 0)
+  prove (app.rack, made) == arbitrated(start, draws, app.rack.unlisted)
   prove app.rack.policy == start.policy
   spec next = counted_under(app.rack, habits)
   prove if made is :throttle(at) | :release(at) { next == draws.with_item_at(at, next[at]) }
@@ -190,30 +201,34 @@ fn take_steady_reports(edit app: App, habits: [Habit]) {
   }
 }
 
-// No device flaps on live readings either, with any mix of habits. That includes one file that
-// comes again and again with some devices left out, whose draws then follow their limits while the
-// rest don't.
-pub fn never_flaps_on_steady_reports(take app: App, habits: [Habit], rounds: Size) -> Bool {
+// No device flaps on live readings either, with any mix of habits, bad lines and other servers.
+// That includes one file that comes again and again with some devices left out, whose draws then
+// follow their limits while the rest don't.
+pub fn never_flaps_on_steady_reports(
+  take app: App,
+  habits: [Habit],
+  rest: Rest,
+  rounds: Size,
+) -> Bool {
   require habits.size == app.rack.devices.size
   claim result
 
   policy = copy app.rack.policy
+  cap = policy.cap - rest.unlisted.sum(server => Int(server.watts))
   var moves = Moves {}
   for _ in 0..rounds {
-    invariant if moves.has_fallen {
-      policy.cap - counted_under(app.rack, habits).sum() < policy.step
-    }
+    invariant if moves.has_fallen { cap - counted_under(app.rack, habits).sum() < policy.step }
 
-    invariant if moves.has_risen { counted_under(app.rack, habits).sum() <= policy.cap }
+    invariant if moves.has_risen { counted_under(app.rack, habits).sum() <= cap }
 
     before = copy app.rack
-    spec spare = policy.cap - counted_under(before, habits).sum()
+    spec spare = cap - counted_under(before, habits).sum()
     spec seen = moves
-    take_steady_reports(edit app, habits)
+    take_steady_reports(edit app, habits, rest)
     moves.note(before, app.rack)
     prove if moves.has_fallen { seen.has_fallen or spare < 0 }
     prove if moves.has_risen { seen.has_risen or spare > policy.margin }
-    if moves.has_risen and counted_under(app.rack, habits).sum(draw => Int(draw)) > policy.cap {
+    if moves.has_risen and counted_under(app.rack, habits).sum(draw => Int(draw)) > cap {
       return false
     }
   }
@@ -223,18 +238,18 @@ pub fn never_flaps_on_steady_reports(take app: App, habits: [Habit], rounds: Siz
 
 // A steady rack gets under its cap and stays there, or else draws no more than it would with every
 // device at its minimum. That takes one decision for each step that its devices have left, at most.
-pub fn gets_under_cap(take app: App, habits: [Habit], rounds: Size) -> ProofOnly<Bool> {
+pub fn gets_under_cap(take app: App, habits: [Habit], rest: Rest, rounds: Size) -> ProofOnly<Bool> {
   require habits.size == app.rack.devices.size
   claim if rounds >= steps_left(old app.rack).sum() { result }
 
   spec start = app.rack
   spec least = counted_at_minimums(start, habits)
-  spec goal = max(start.policy.cap, least.sum())
+  spec goal = max(rest.leaves(start), least.sum())
   for round in 0..rounds {
     invariant counted_under(app.rack, habits).sum() <= goal
       or steps_left(app.rack).sum() <= steps_left(start).sum() - round
 
-    take_steady_reports(edit app, habits)
+    take_steady_reports(edit app, habits, rest)
   }
 
   // So if no steps are left in all, every device is at its minimum.

@@ -37,8 +37,10 @@ table Column | title: Str | width: ui.Length | align: ui.Align {
 pub fn show(edit app: App, title: Str) {
   ui.with_size((columns, rows) => ui.column(padding: (1, 0), () => {
     summary(app, title)
-    if not app.warning.is_empty() {
-      ui.column(height: :at_most(2), () => ui.text(app.warning, style: alarm))
+
+    // Each line has rows of its own, so that a long one can't hide the rest.
+    for line in app.warning.lines() {
+      ui.column(height: :at_most(2), () => ui.text(line, style: alarm))
     }
 
     ui.separator()

@@ -19,8 +19,8 @@ spec fn says(line: Str, name: Str, watts: Int) -> Bool {
   parse_line(line) is some((named, number)) and named == name and number == watts
 }
 
-// Returns the watts of each device in the rack's order, or none for one that has no line.
-pub fn parse(text: Str, rack: Rack) -> List<Watts?> {
+// Returns the saved limit of each device in the rack's order, or none for one that has no line.
+pub fn parse_limits(text: Str, rack: Rack) -> List<Watts?> {
   // Each line's watts go to the device that it names, and a device gets no others.
   claim if succeeds { result.size == rack.devices.size }
   claim if succeeds {
@@ -40,11 +40,7 @@ pub fn parse(text: Str, rack: Rack) -> List<Watts?> {
     }
   }
 
-  lines = text.lines()
-  if not text.is_empty() and not text.ends_with("\n") {
-    fail BadLine { number: lines.size, fault: :unfinished }
-  }
-
+  lines = finished_lines(text)
   names = Set.of(rack.devices.map(device => device.name))
   var by_name = Map<Text, Watts>()
   for index, line in lines {
@@ -57,6 +53,97 @@ pub fn parse(text: Str, rack: Rack) -> List<Watts?> {
   }
 
   rack.devices.map(device => by_name.get(device.name))
+}
+
+// A good line for a server that isn't in the rack.
+pub data Unlisted { name: Text, watts: Watts }
+
+pub data Reading {
+  // The draw of each device in the rack's order, or none for one that's left out.
+  reports: List<Watts?>,
+  unlisted: List<Unlisted>,
+  // The number of the first line that's neither good nor blank.
+  first_skipped: Int?,
+}
+
+pub data NoDraws {}
+
+pub NoDraws is Shown {
+  fn text(self) -> LogLine { "no device in the rack has exactly one good line" }
+}
+
+spec fn watts_for(lines: [Str], name: Str) -> [Watts] {
+  lines.filter_map(line => {
+    if parse_line(line) is some((named, watts)) and named == name { some(watts) } else { none }
+  })
+}
+
+spec fn unlisted_in(lines: [Str], rack: Rack) -> [Unlisted] {
+  lines.filter_map(line => {
+    (name, watts) = try parse_line(line)
+    if rack.devices.any(device => device.name == name) { return none }
+    Unlisted { name, watts }
+  })
+}
+
+spec fn is_skipped(line: Str) -> Bool { not line.is_blank() and parse_line(line) is none }
+
+// Takes what it can from a reading, since refusing one leaves the rack unprotected.
+pub fn parse_reading(text: Str, rack: Rack) -> Reading {
+  // It's refused only if it may be cut short, or has no draw for any device.
+  spec is_unfinished = not text.is_empty() and not text.ends_with("\n")
+  claim fails
+    == (is_unfinished
+      or every device in rack.devices { watts_for(text.lines(), device.name).size != 1 })
+
+  // A device's draw is that of its one good line. With none or several, it's left out.
+  claim if succeeds {
+    result.reports.size == rack.devices.size and every at, device in rack.devices {
+      match result.reports[at] {
+        some(watts) => watts_for(text.lines(), device.name) == [watts]
+        none => watts_for(text.lines(), device.name).size != 1
+      }
+    }
+  }
+
+  // Every other good line is kept, once.
+  claim if succeeds { result.unlisted == unlisted_in(text.lines(), rack) }
+  claim if succeeds {
+    result.first_skipped == text.lines().find_where(line => is_skipped(line)).map(at => at + 1)
+  }
+
+  lines = finished_lines(text)
+  names = Set.of(rack.devices.map(device => device.name))
+  var by_name = Map<Text, Watts?>(), unlisted = List<Unlisted>(), first_skipped: Int? = none
+  for index, line in lines {
+    invariant unlisted == unlisted_in(lines[..index], rack)
+    invariant every device in rack.devices {
+      match by_name.get(device.name) {
+        none => watts_for(lines[..index], device.name).size == 0
+        some(some(watts)) => watts_for(lines[..index], device.name) == [watts]
+        some(none) => watts_for(lines[..index], device.name).size > 1
+      }
+    }
+
+    match parse_line(line) {
+      some((name, watts)) if not names.has(name) => unlisted.push(Unlisted { name, watts })
+      some((name, watts)) => by_name[name] = if by_name.has(name) { none } else { some(watts) }
+      none => if first_skipped is none and not line.is_blank() { first_skipped = index + 1 }
+    }
+  }
+
+  reports = rack.devices.map(device => try by_name.get(device.name))
+  if reports.all(report => report is none) { fail NoDraws {} }
+  Reading { reports, unlisted, first_skipped }
+}
+
+fn finished_lines(text: Str) -> List<Str> {
+  lines = text.lines()
+  if not text.is_empty() and not text.ends_with("\n") {
+    fail BadLine { number: lines.size, fault: :unfinished }
+  }
+
+  lines
 }
 
 fn parse_line(line: Str) -> (Str, Watts)? {

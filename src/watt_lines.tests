@@ -1,6 +1,6 @@
 import ./samples { rack_of }
 
-fn parsed(text: Str) -> List<Watts?> { parse(text, rack_of(["storage", "gpu 7"])) }
+fn parsed(text: Str) -> List<Watts?> { parse_limits(text, rack_of(["storage", "gpu 7"])) }
 
 test "lines may come in any order, and a device may have none" {
   expect parsed("gpu 7 350\nstorage 0\n") == [0, 350]
