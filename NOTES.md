@@ -35,6 +35,7 @@
 - A `readings` file that's there at the start is of unknown age, and isn't used. Nor is an empty one.
 - After a reading that's refused whole, the limits hold, with a warning, as they do after 10 s with no new reading.
 - In a reading, all that comes before a line's last space is the name, however odd. So `gpu7 690 5` is 5 W for a server that isn't in the rack.
+- Each part of a warning gets two rows at most. Names that aren't in the rack are listed once each, shortest first, with control characters shown as �.
 - The 10 s are checked at each look for a reading, so with a long `--every` that warning comes later. A warning about the files stays until the next reading is used, or another warning replaces it. A failed sync adds to a reading's warning instead.
 - A decision that can't be written to `limits` isn't shown as made. It's tried again, with a warning. One that's written but can't be synced counts, with a warning that a power cut may undo it.
 - Only one arbiter can use a folder at a time. If the folder is made anew, the arbiter starts over in it at its next look, with the limits that it finds there, or else its own. As at a start, it doesn't use a reading that's already there. If another arbiter got there first, it waits with a warning.

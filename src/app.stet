@@ -1,13 +1,18 @@
 // What the operator is looking at, and what they can do to it. This module knows nothing about the
 // screen.
+import printf
 import extra/fuzzy
 import ./rack { Decision, Rack, TotalWatts, Watts }
-import ./watt_lines { Reading }
+import ./watt_lines { Reading, Unlisted }
 
 pub const changes_kept = 3
 
 // How many bytes longer than the longest name a search may be, for slips and spaces.
 const search_slack = 100
+
+// This is more than a warning's rows can show. Each frame works through all of a warning, so a huge
+// one would hold up the keys and the decisions.
+const max_listed_bytes = 10_000
 
 // A limit that the arbiter has moved.
 pub data Change { name: Text, from: Watts, to: Watts }
@@ -123,11 +128,16 @@ pub fn App.take_reports(edit self, reading: Reading) {
   }
 
   if not reading.unlisted.is_empty() {
-    names = Set.of(reading.unlisted.map(server => server.name)).keys()
-    @add_warning("Not in the rack, but counted: {names.join(", ")}")
+    @add_warning("Not in the rack, but counted: {listed_names(reading.unlisted)}")
   }
 
   @take_reading(draws, reading.unlisted.sum(server => Int(server.watts)))
+}
+
+// These names may hold anything. The shortest come first, so that a long one can't hide the rest.
+fn listed_names(servers: [Unlisted]) -> Text {
+  names = Set.of(servers.map(server => server.name)).keys().sorted_by(name => name.size)
+  printf.replace_control_chars(names.join(", ").first_bytes(max_listed_bytes))
 }
 
 pub fn App.add_warning(edit self, line: Str) {

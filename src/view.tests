@@ -1,5 +1,6 @@
 // A Session runs the view with no terminal.
 import ./samples { limits, names, rack_of }
+import ./watt_lines
 
 const up = "\x1b[A"
 const down = "\x1b[B"
@@ -384,4 +385,58 @@ test "a name that's only an accent can still be typed" {
   var app = App.new(rack_of(["gpu1", "\u{301}"]))
   app.search("\u{301}")
   expect app.selected == 1
+}
+
+fn after_reading(take app: App, readings: Str) -> App {
+  app.take_reports(watt_lines.parse_reading(readings, app.rack))
+  app
+}
+
+table NamePiece | text: Str {
+  letter        | "x"
+  space         | " "
+  tab           | "\t"
+  line_start    | "\r"
+  clear_screen  | "\x1b[2J"
+  eight_bit     | "\u{9b}2J"
+  null          | "\x00"
+  form_feed     | "\x0c"
+  separator     | "\u{2028}"
+  right_to_left | "\u{202e}"
+  accent        | "\u{301}"
+  wide          | "日"
+}
+
+test "no name garbles the screen, or hides another name" (pieces: List<NamePiece>, copies: u8) {
+  odd = "<{pieces.map(piece => piece.text).join("").repeat(copies)}>"
+  overloaded = "storage 400\ngpu1 400\ngpu7 400\n"
+  var clean = after_reading(lab(), overloaded)
+  var warned = after_reading(lab(), "{odd} 0\n{overloaded}z 0\n")
+  shown = screen(edit warned)
+  expect shown.contains("Not in the rack, but counted: z,")
+  expect not warned.warning.chars.any(char => char.is_unsafe_to_print())
+
+  // The warning takes a row or two, and the rest of the screen is as it would be without it.
+  var rows = shown.lines().filter(row => not row.is_empty())
+  rows.remove_range(2, if rows[3].starts_with("─") { 3 } else { 4 })
+  expect rows == screen(edit clean).lines().filter(row => not row.is_empty())
+}
+
+test "a name's control characters are shown as marks, and don't break its row" {
+  var app = after_reading(lab(), "storage 1\ngpu1 1\ngpu7 1\na\r\rb\u{202e}c 1\n")
+  expect screen(edit app).contains("Not in the rack, but counted: a\u{fffd}\u{fffd}b\u{fffd}c\n")
+}
+
+test "many devices left out don't hide the rest of the warning" {
+  many = List.filled_by(500, at => "node{at}")
+  var app = after_reading(App.new(rack_of(many.map(name => name[..]))), "node0 1\n?\ngpu9 1\n")
+  shown = screen(edit app)
+  expect shown.contains("Skipped line 2,") and shown.contains("at limit: node1, node2,")
+  expect shown.contains("but counted: gpu9") and shown.contains("1 node0 1 400")
+}
+
+test "a huge name doesn't make a huge warning" {
+  var app = after_reading(lab(), "storage 1\n{"日".repeat(300_000)} 5\n")
+  expect app.rack.total() == 806 and app.warning.size < 20_000
+  expect screen(edit app).contains("…")
 }
