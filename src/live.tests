@@ -436,3 +436,64 @@ test "a reading with a draw for any device gets one decision, whatever else it h
     expect saved() == "a {expected[0]}\nb {expected[1]}\nc {expected[2]}\n"
   }
 }
+
+// How a device's sensor appears in a reading.
+type Sensor = works | broken(BadWatts) | doubled | absent
+
+fn Sensor.lines(self, name: Str, draw: Int) -> Text {
+  match self {
+    :works => "{name} {draw}\n"
+    :broken(watts) => "{name}{watts.text}\n"
+    :doubled => "{name} {draw}\n{name} {draw}\n"
+    :absent => ""
+  }
+}
+
+// What each device wants, and what a server that isn't in the rack draws.
+data Load { demands: [Draw; 3], unlisted: Draw }
+
+fn Load.draws(self, rack: Rack) -> List<Int> {
+  List.filled_by(3, at => min(Int(@demands[at]), Int(rack.devices[at].limit)))
+}
+
+// Sends one reading of a real load, and returns how far the limits rose in all.
+fn Arbiter.measure(edit self, load: Load, sensors: [Sensor]) -> Int {
+  before = limits(@app.rack).sum()
+  var readings = "new1 {load.unlisted}\n"
+  for at, draw in load.draws(@app.rack) {
+    readings.add(sensors[at].lines(@app.rack.devices[at].name, draw))
+  }
+
+  @receive(readings)
+  limits(@app.rack).sum() - before
+}
+
+fn throttled_by(steps: u8) -> Arbiter {
+  var arbiter = started()
+  for _ in 0..steps % 19 { arbiter.receive(overloaded) }
+  arbiter
+}
+
+test "a steady load doesn't flap while the same lines stay bad" (
+  steps: u8,
+  load: Load,
+  sensors: [Sensor; 3],
+) {
+  var arbiter = throttled_by(steps), moves = List<Int>()
+  for _ in 0..20 { moves.push(arbiter.measure(load, sensors)) }
+  expect moves.all(rise => rise <= 0) or moves.all(rise => rise >= 0)
+  expect moves.last() == 0
+}
+
+test "no release takes a steady load over the cap, even as bad lines come and go" (
+  steps: u8,
+  load: Load,
+  readings: List<[Sensor; 3]>,
+) {
+  var arbiter = throttled_by(steps)
+  for sensors in readings {
+    if arbiter.measure(load, sensors) > 0 {
+      expect load.draws(arbiter.app.rack).sum() + load.unlisted <= 1000
+    }
+  }
+}

@@ -89,6 +89,21 @@ fn large_live_rack(program: system.Setting) {
   }
 }
 
+fn large_bad_reading(program: system.Setting) {
+  io.save("lab.json", example)
+  io.make_folders("noisy")
+  var arbiter = start("{program} lab.json --live noisy")
+  arbiter.wait_for("waiting for a reading")
+
+  noise = List.filled_by(200_000, at => "other{at} 1000000000\nother{at} N/A\n").join("")
+  io.save("noisy/readings", "core-switch 100\n{"\x1b[2J".repeat(1_000_000)} 0\n{noise}")
+  arbiter.wait_for("OVER by 2000000000")
+  arbiter.wait_for("Skipped line 4,")
+  arbiter.wait_for("Not in the rack, but counted: other0, other1,")
+  arbiter.press("gpu7", "Find: gpu7")
+  arbiter.quit()
+}
+
 fn readings_as_named_pipe(program: system.Setting) {
   io.save("lab.json", example)
   io.make_folders("piped")
@@ -110,6 +125,7 @@ fn main() {
   program = settings.text("PROGRAM") else panic("PROGRAM isn't set")
   simulated_lab(program)
   large_live_rack(program)
+  large_bad_reading(program)
   readings_as_named_pipe(program)
   limits_as_named_pipe(program)
 }
