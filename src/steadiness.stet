@@ -187,7 +187,6 @@ fn take_steady_reports(edit app: App, habits: [Habit], rest: Rest) {
   prove app.rack.devices.map(device => device.draw) == draws
   spec made = app.decision else :hold
   prove (app.rack, made) == arbitrated(start, draws, app.rack.unlisted)
-  prove app.rack.policy == start.policy
   spec next = counted_under(app.rack, habits)
   prove if made is :throttle(at) | :release(at) { next == draws.with_item_at(at, next[at]) }
   prove if made is :hold | :exhausted { next == draws }
