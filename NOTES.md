@@ -1,28 +1,29 @@
 # Notes
 
 ## Open questions
-- **Should a device flap if its neighbor's line is bad only now and then?** It can, even under a steady load. With storage at 100 W of its 300, `storage N/A` throttles gpu7, the next `storage 100` releases it, and so on, since each reading is decided by the same rules and with no history. So rule 5 holds while the same lines stay bad. The alternative is to hold back releases for some time after a bad line, which rule 6 forbids.
-- **What should a bad line count as, if its server isn't in the rack?** As nothing, since there's no limit to count. So while `gpu9 N/A` lasts, gpu9's real draw is missing from the total, and a release can take the feed over its cap. The only sign is the warning of a skipped line. Adding that server to the rack file closes the gap.
+None.
 
 ## What must always hold
 1. No device is ever throttled below its minimum, or allowed more than its maximum.
-2. Over the cap, the lowest-priority device that still has power to give up is throttled. Nothing is throttled otherwise.
+2. Over the cap, the lowest-priority device that still has power to give up is throttled. Nothing is throttled otherwise, except to make room with `--rebalance`.
 3. One decision changes one device, by one step at most, in whole watts.
 4. Power is given back only when the headroom exceeds the release margin, and giving it back doesn't push a steady load over the cap, even with bad lines and servers that aren't in the rack.
-5. On a steady reading or a steady load, no device flaps between two levels, even with devices left out, bad lines and servers that aren't in the rack.
-6. The same readings, limits and priorities always give the same decision.
+5. On a steady reading or a steady load, no device flaps between two levels, even with devices left out, bad lines and servers that aren't in the rack. With `--rebalance` and a steady order, each device's own limit only falls or only rises.
+6. The same readings, limits, priorities and options always give the same decision.
 7. Moving a device changes only its place in the order, and it's the selected device that moves.
 8. A steady load ends up under the cap, unless the minimums don't allow it.
 9. A reading with a final newline and a draw for at least one of the rack's devices gets exactly one decision, whatever else it holds, by the same rules as any other. No reading gets more, or disturbs the operator's selection or search.
 10. Each decision starts from the limits that the collector was last sent, even if the disk fails.
+11. With `--rebalance`, on a steady load and order, where devices keep to their limits, the limits come to rest with no device waiting while one below it has power to give up.
+12. A move is never written to a folder that another arbiter holds.
 
 ## Other rules
 - The two files are the whole protocol, and a site connects them to its own hardware. The collector must rename a finished file, since one that's caught between two lines looks like a reading that leaves devices out.
 - A step comes off a device's limit, and not its draw. So a half-busy device gives up nothing until its limit has come down to its draw, and the rack stays over the cap for those decisions.
 - The limits in force are part of what a decision depends on. No clock or history is.
 - A margin of one step is allowed, though it's enough only if each reading follows the last decision.
-- A change of priority moves no power. A promoted device stays throttled until there's headroom, which under a long rush may be never.
-- A change of priority isn't saved. After a restart a promoted device is back in its old place, with no warning.
+- Without `--rebalance`, a change of priority moves no power. A promoted device stays throttled until there's headroom, which under a long rush may be never.
+- Unless both `--rebalance` and `--live` are given, a change of priority isn't saved. After a restart a promoted device is back in its old place, with no warning.
 - A device that draws no more than its minimum has nothing to give up, so it's passed over.
 - The last step to a minimum or a maximum may be a short one.
 - Power goes back to the highest-priority throttled device first.
@@ -34,9 +35,23 @@
 - Devices start at their maximums, unless `limits` has a line for them. A saved limit outside a device's range moves to the nearer end. A `limits` that's a link or anything else but a plain file, is malformed, or names a device twice or one that isn't in the rack, stops the program from starting.
 - A `readings` file that's there at the start is of unknown age, and isn't used. Nor is an empty one.
 - After a reading that's refused whole, the limits hold, with a warning, as they do after 10 s with no new reading.
+- A line that's bad only now and then isn't a steady load, and can make a limit flap. With storage at 100 W of its 300, `storage N/A` throttles gpu7, the next `storage 100` releases it, and so on.
+- A bad line for a server that isn't in the rack counts as nothing. So while `gpu9 N/A` lasts, a release can take the real feed over its cap, and the only sign is the warning of a skipped line.
 - In a reading, all that comes before a line's last space is the name, however odd. So `gpu7 690 5` is 5 W for a server that isn't in the rack.
 - Each part of a warning gets two rows at most. Names that aren't in the rack are listed once each, shortest first, with control characters shown as �.
 - The 10 s are checked at each look for a reading, so with a long `--every` that warning comes later. A warning about the files stays until the next reading is used, or another warning replaces it. A failed sync adds to a reading's warning instead.
 - A decision that can't be written to `limits` isn't shown as made. It's tried again, with a warning. One that's written but can't be synced counts, with a warning that a power cut may undo it.
 - Only one arbiter can use a folder at a time. If the folder is made anew, the arbiter starts over in it at its next look, with the limits that it finds there, or else its own. As at a start, it doesn't use a reading that's already there. If another arbiter got there first, it waits with a warning.
 - The exit code is 0 after Ctrl-Q, 130 after Ctrl-C, 2 for a wrong command line and 1 if it can't start.
+
+With `--rebalance`:
+- A device is waiting if it's throttled and reports at least 95% of its limit. One that's left out never waits, though it can give up power.
+- With a headroom from 0 to the margin, the lowest-priority device with power to give up is throttled if one above it is waiting. The status names the highest that's waiting.
+- No room is made if the headroom would exceed the margin once every device that's over its limit came down to it.
+- If no device below the highest throttled one has power to give up, a release needs a headroom of more than the margin plus one step.
+
+With `--rebalance` and `--live`:
+- The order of the lines in `limits` is the saved order, whichever run wrote them. At a start, a device with no line keeps its place number from the rack file, and the rest fill the other places in their saved order. A folder that's made anew leaves the order alone.
+- A move is written to `limits`, with the same watts, at the next look, or as the program ends if that's sooner. That goes for Ctrl-C and a signal such as SIGTERM too.
+- If that write or its sync fails, the move stands and it's tried again at each look. Its warning is apart from the others, and goes once it's written. If the last try fails, the program says so on standard error, and its exit code is the same.
+- The title says "reordered" while the order differs from the rack file's.
