@@ -56,10 +56,10 @@ pub fn App.resume(edit self, limits: [Watts?]) {
   @rack.resume(limits)
 }
 
-// The rack after one decision on these draws, and that decision.
-pub spec fn arbitrated(rack: Rack, draws: [Watts], unlisted: TotalWatts) -> (Rack, Decision) {
+// The rack after one decision on these reports, and that decision.
+pub spec fn arbitrated(rack: Rack, reports: [Watts?], unlisted: TotalWatts) -> (Rack, Decision) {
   var next = rack
-  decision = next.arbitrate(draws, unlisted)
+  decision = next.arbitrate(reports, unlisted)
   (next, decision)
 }
 
@@ -68,15 +68,15 @@ pub spec fn is_same_place(a: App, b: App) -> Bool {
   a.selected == b.selected and a.query == b.query and a.matches == b.matches
 }
 
-pub fn App.take_reading(edit self, draws: [Watts], unlisted: TotalWatts = 0) {
-  require draws.size == @rack.devices.size
+pub fn App.take_reading(edit self, reports: [Watts?], unlisted: TotalWatts = 0) {
+  require reports.size == @rack.devices.size
 
   // A reading gets exactly one decision, and doesn't disturb the operator.
-  claim @decision is some(made) and (@rack, made) == arbitrated(old @rack, draws, unlisted)
+  claim @decision is some(made) and (@rack, made) == arbitrated(old @rack, reports, unlisted)
   claim is_same_place(self, old self) and @warning == old @warning
 
   limits = @rack.devices.map(device => device.limit)
-  decision = @rack.arbitrate(draws, unlisted)
+  decision = @rack.arbitrate(reports, unlisted)
   @decision = decision
   if decision is :throttle(at) | :release(at) {
     device = @rack.devices[at]
@@ -94,12 +94,10 @@ pub spec fn App.has_decided_on(self, reading: Reading, before: Rack) -> Bool {
     }
     and @rack.unlisted == reading.unlisted.sum(server => Int(server.watts))
     and @decision is some(made)
-    and (@rack, made)
-      == arbitrated(before, @rack.devices.map(device => device.draw), @rack.unlisted)
+    and (@rack, made) == arbitrated(before, reading.reports, @rack.unlisted)
 }
 
-// Takes a reading that may leave devices out. Each of those is assumed to draw all that it's
-// allowed, so that the rest of the rack stays protected.
+// Takes a live reading, and warns of whatever is wrong with it.
 pub fn App.take_reports(edit self, reading: Reading) {
   require reading.reports.size == @rack.devices.size
 
@@ -112,9 +110,8 @@ pub fn App.take_reports(edit self, reading: Reading) {
       and reading.unlisted.is_empty()
       and every report in reading.reports { report is not none })
 
-  var draws = List<Watts>(), silent = List<Text>()
+  var silent = List<Text>()
   for at, device in @rack.devices {
-    draws.push(reading.reports[at] else device.limit)
     if reading.reports[at] is none { silent.push(device.name) }
   }
 
@@ -131,7 +128,7 @@ pub fn App.take_reports(edit self, reading: Reading) {
     @add_warning("Not in the rack, but counted: {listed_names(reading.unlisted)}")
   }
 
-  @take_reading(draws, reading.unlisted.sum(server => Int(server.watts)))
+  @take_reading(reading.reports, reading.unlisted.sum(server => Int(server.watts)))
 }
 
 // These names may hold anything. The shortest come first, so that a long one can't hide the rest.

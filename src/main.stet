@@ -10,7 +10,7 @@ import terminal
 import extra/term_ui as ui
 import ./app { App }
 import ./live { HeldLock, LockHolder, LockedFolder }
-import ./rack { Rack }
+import ./rack { Rack, all_reported }
 import ./rack_file
 import ./simulation { Simulation }
 import ./view
@@ -46,7 +46,9 @@ fn load_rack(path: Path) -> Rack {
 fn show(edit state: State, interval: Duration) {
   if ui.every("reading", interval) {
     match edit state.source {
-      :simulated(simulation) => state.app.take_reading(simulation.next_reading(state.app.rack))
+      :simulated(simulation) => {
+        state.app.take_reading(all_reported(simulation.next_reading(state.app.rack)))
+      }
       :live(folder) => folder.poll(edit state.app, ui.elapsed())
     }
   }

@@ -113,12 +113,22 @@ pub spec fn is_same_device(a: Device, b: Device) -> Bool {
   a.name == b.name and a.minimum == b.minimum and a.maximum == b.maximum
 }
 
-// Takes one reading, which has a draw for each device in order, and makes one decision on it.
-// `unlisted` counts toward the total, though none of it can be throttled.
-pub fn Rack.arbitrate(edit self, draws: [Watts], unlisted: TotalWatts = 0) -> Decision {
-  require draws.size == @devices.size
+// Returns a reading that leaves no device out.
+pub fn all_reported(draws: [Watts]) -> List<Watts?> { draws.map(draw => some(draw)) }
+
+// Each device counts as drawing what it reported, or else its limit.
+pub spec fn Rack.counted(self, reports: [Watts?]) -> [Watts] {
+  range_list(0, reports.size).map(at => reports[at] else @devices[at].limit)
+}
+
+// Takes one reading, and makes one decision on it. `reports` has each device's draw in order, or
+// none for one that's left out. `unlisted` counts toward the total, though none of it can be
+// throttled.
+pub fn Rack.arbitrate(edit self, reports: [Watts?], unlisted: TotalWatts = 0) -> Decision {
+  require reports.size == @devices.size
 
   spec before = old @devices
+  spec draws = (old self).counted(reports)
   spec spare = (old @policy).cap - draws.sum() - unlisted
 
   // Over the cap, the lowest priority that has something to give up is throttled.
@@ -157,17 +167,19 @@ pub fn Rack.arbitrate(edit self, draws: [Watts], unlisted: TotalWatts = 0) -> De
   claim @unlisted == unlisted
   claim if @total() returns total { total == draws.sum() + unlisted }
 
-  @record(draws)
+  @record(reports)
   @unlisted = unlisted
   decision = @decide()
   @apply(decision)
   decision
 }
 
-fn Rack.record(edit self, draws: [Watts]) {
-  require draws.size == @devices.size
+// A device that's left out is assumed to draw all that it's allowed, so that the rest of the rack
+// stays protected.
+fn Rack.record(edit self, reports: [Watts?]) {
+  require reports.size == @devices.size
 
-  for at, draw in draws { @devices[at].draw = draw }
+  for at, report in reports { @devices[at].draw = report else @devices[at].limit }
 }
 
 fn Rack.decide(self) -> Decision {

@@ -67,6 +67,12 @@ test "servers that aren't listed count toward that reading's total, however much
   expect rack.arbitrate([400, 350]) == :release(1) and rack.total() == 750
 }
 
+test "a device that's left out counts as drawing its limit" {
+  var rack = rack_of(["a", "b", "c"])
+  expect rack.arbitrate([400, 250, none]) == :throttle(2) and rack.total() == 1050
+  expect rack.arbitrate([400, 250, none]) == :hold and rack.total() == 1000
+}
+
 test "a rack with no devices holds" {
   var rack = rack_of([])
   expect rack.arbitrate([]) == :hold

@@ -1,3 +1,4 @@
+import ./rack { all_reported }
 import ./rack_file
 
 const example: [u8] = embed "../examples/lab.json"
@@ -8,7 +9,7 @@ test "simulated devices obey their limits, and the example is both throttled and
   for _ in 0..rush_length + lull_length {
     draws = simulation.next_reading(lab)
     for at, device in lab.devices { expect draws[at] <= device.limit }
-    match lab.arbitrate(draws) {
+    match lab.arbitrate(all_reported(draws)) {
       :throttle(_) => throttles += 1
       :release(_) => releases += 1
       :hold | :exhausted => {}
@@ -32,6 +33,6 @@ test "a device of any range is simulated within its limit" (a: Watts, b: Watts, 
   for _ in 0..rush_length + lull_length {
     draws = simulation.next_reading(lone)
     expect draws[0] <= lone.devices[0].limit
-    _ = lone.arbitrate(draws)
+    _ = lone.arbitrate(all_reported(draws))
   }
 }

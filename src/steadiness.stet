@@ -2,7 +2,7 @@
 // a rack through any number of decisions, and returns whether it behaved. The program itself never
 // calls them.
 import ./app { App, arbitrated }
-import ./rack { Rack, TotalWatts, Watts }
+import ./rack { Rack, TotalWatts, Watts, all_reported }
 import ./watt_lines { Reading, Unlisted }
 
 // Which ways the limits have been seen to move.
@@ -42,7 +42,7 @@ pub fn never_flaps_on_steady_reading(
     invariant if moves.has_risen { draws.sum() + unlisted <= rack.policy.cap }
 
     before = copy rack
-    _ = rack.arbitrate(draws, unlisted)
+    _ = rack.arbitrate(all_reported(draws), unlisted)
     moves.note(before, rack)
   }
 
@@ -76,7 +76,7 @@ pub fn never_flaps_on_steady_load(
     invariant if moves.has_risen { draws.sum() + unlisted <= rack.policy.cap }
 
     before = copy rack
-    decision = rack.arbitrate(draws, unlisted)
+    decision = rack.arbitrate(all_reported(draws), unlisted)
     moves.note(before, rack)
     next = draws_under(rack, demands)
     prove if decision is :throttle(at) | :release(at) { next == draws.with_item_at(at, next[at]) }
@@ -186,7 +186,7 @@ fn take_steady_reports(edit app: App, habits: [Habit], rest: Rest) {
   app.take_reports(Reading { reports, unlisted: rest.unlisted, first_skipped: rest.first_skipped })
   prove app.rack.devices.map(device => device.draw) == draws
   spec made = app.decision else :hold
-  prove (app.rack, made) == arbitrated(start, draws, app.rack.unlisted)
+  prove (app.rack, made) == arbitrated(start, reports_under(start, habits), app.rack.unlisted)
   spec next = counted_under(app.rack, habits)
   prove if made is :throttle(at) | :release(at) { next == draws.with_item_at(at, next[at]) }
   prove if made is :hold | :exhausted { next == draws }

@@ -13,7 +13,7 @@ fn devices_for(loads: [Load]) -> List<Device> {
 // that moves a limit by a watt at least, and always the same way.
 fn settle(edit rack: Rack, demands: [Watts], unlisted: TotalWatts = 0) -> Decision {
   for _ in 0..=rack.devices.sum(device => device.maximum - device.minimum) {
-    decision = rack.arbitrate(draws_under(rack, demands), unlisted)
+    decision = rack.arbitrate(all_reported(draws_under(rack, demands)), unlisted)
     if decision is :hold | :exhausted { return decision }
   }
 
@@ -59,7 +59,7 @@ test "late readings don't cause flapping, if the margin has a step more for each
   for _ in 0..60 {
     on_the_way.push(draws_under(rack, later))
     before = copy rack
-    _ = rack.arbitrate(on_the_way.remove(0))
+    _ = rack.arbitrate(all_reported(on_the_way.remove(0)))
     moves.note(before, rack)
   }
 
@@ -83,7 +83,7 @@ test "reordering a steady rack doesn't make it flap, or keep it over its cap" (
     }
 
     before = copy rack
-    _ = rack.arbitrate(draws_under(rack, demands))
+    _ = rack.arbitrate(all_reported(draws_under(rack, demands)))
     moves.note(before, rack)
   }
 
