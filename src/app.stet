@@ -78,7 +78,7 @@ pub fn App.take_reading(edit self, reports: [Watts?], unlisted: TotalWatts = 0) 
   limits = @rack.devices.map(device => device.limit)
   decision = @rack.arbitrate(reports, unlisted)
   @decision = decision
-  if decision is :throttle(at) | :release(at) {
+  if decision is :throttle(at) | :make_room(at, _) | :release(at) {
     device = @rack.devices[at]
     @changes.insert(0, Change { name: device.name, from: limits[at], to: device.limit })
     @changes.truncate(changes_kept)

@@ -7,7 +7,16 @@ pub type Watts = Int where 0 <= it <= 1_000_000_000, "has to be from 0 to 1,000,
 // What any number of servers draw between them.
 pub type TotalWatts = Int where it >= 0
 
-pub type Policy { pub readonly cap: Watts, pub readonly step: Watts, pub readonly margin: Watts }
+// A throttled device that draws at least this much of its limit is waiting for more.
+const waiting_percent = 95
+
+pub type Policy {
+  pub readonly cap: Watts,
+  pub readonly step: Watts,
+  pub readonly margin: Watts,
+  // Whether power is taken from lower priorities for a device that's waiting.
+  pub readonly rebalances: Bool,
+}
   claim @step >= 1
   // With a smaller margin, a release could go over the cap, and be taken back at once.
   claim @margin >= @step
@@ -17,10 +26,10 @@ pub table PolicyError | message: LogLine {
   margin_below_step   | "the release margin has to be at least one step, or devices would flap"
 }
 
-pub fn Policy.new(cap: Watts, step: Watts, margin: Watts) -> Policy {
+pub fn Policy.new(cap: Watts, step: Watts, margin: Watts, rebalances: Bool = false) -> Policy {
   if step == 0 { fail PolicyError.no_step }
   if margin < step { fail PolicyError.margin_below_step }
-  Policy { cap, step, margin }
+  Policy { cap, step, margin, rebalances }
 }
 
 pub type Device {
@@ -46,6 +55,10 @@ pub fn Device.has_room(self) -> Bool { @limit > @minimum and @draw > @minimum }
 
 pub fn Device.is_throttled(self) -> Bool { @limit < @maximum }
 
+fn Device.is_waiting(self, report: Watts?) -> Bool {
+  @is_throttled() and report is some(draw) and 100 * draw >= waiting_percent * @limit
+}
+
 pub type Rack {
   pub readonly policy: Policy,
   // These are in order of priority, with the highest first.
@@ -58,6 +71,9 @@ pub type Rack {
 pub type Decision =
   | hold
   | throttle(Size)
+  // A throttle under the cap. The device that it's for goes by name, since that's still shown
+  // after a move.
+  | make_room(at: Size, waiting: Text)
   | release(Size)
   // The rack is over its cap, and no device has anything left to give up.
   | exhausted
@@ -99,11 +115,27 @@ pub fn Rack.total(self) -> i128 { i128(@devices.sum(device => Int(device.draw)))
 // This is negative when the rack is over its cap.
 pub fn Rack.headroom(self) -> i128 { @policy.cap - @total() }
 
-spec fn can_give_up(device: Device, draw: Int) -> Bool { min(draw, device.limit) > device.minimum }
+pub spec fn can_give_up(device: Device, draw: Int) -> Bool {
+  min(draw, device.limit) > device.minimum
+}
+
+pub spec fn can_give_up_below(devices: [Device], draws: [Watts], upper: Int) -> Bool {
+  any lower in upper + 1..devices.size { can_give_up(devices[lower], draws[lower]) }
+}
+
+pub spec fn waits(device: Device, report: Watts?) -> Bool {
+  device.limit < device.maximum and report is some(draw) and 20 * draw >= 19 * device.limit
+}
+
+// What the devices would draw in all if none went over its limit.
+pub spec fn total_within_limits(devices: [Device], draws: [Watts]) -> Int {
+  range_list(0, devices.size).sum(at => min(draws[at], devices[at].limit))
+}
 
 spec fn limit_after(device: Device, position: Int, decision: Decision, step: Int) -> Int {
   match decision {
-    :throttle(at) if at == position => device.limit - min(step, device.limit - device.minimum)
+    :throttle(at) | :make_room(at, _) if at == position =>
+      device.limit - min(step, device.limit - device.minimum)
     :release(at) if at == position => device.limit + min(step, device.maximum - device.limit)
     else => device.limit
   }
@@ -133,14 +165,31 @@ pub fn Rack.arbitrate(edit self, reports: [Watts?], unlisted: TotalWatts = 0) ->
 
   // Over the cap, the lowest priority that has something to give up is throttled.
   claim (result is :throttle(_) | :exhausted) == (spare < 0)
-  claim if result is :throttle(at) {
+  claim if result is :throttle(at) | :make_room(at, _) {
     at < before.size
       and can_give_up(before[at], draws[at])
-      and every lower in at + 1..before.size { not can_give_up(before[lower], draws[lower]) }
+      and not can_give_up_below(before, draws, at)
   }
 
   claim if result is :exhausted {
     every at in 0..before.size { not can_give_up(before[at], draws[at]) }
+  }
+
+  // Under the cap, it's throttled only to make room for a device above it that's waiting.
+  claim (result is :make_room(_, _))
+    == (@policy.rebalances
+      and 0 <= spare <= @policy.margin
+      and @policy.cap - total_within_limits(before, draws) - unlisted <= @policy.margin
+      and any at in 0..before.size {
+        waits(before[at], reports[at]) and can_give_up_below(before, draws, at)
+      })
+
+  claim if result is :make_room(_, name) {
+    any at in 0..before.size {
+      before[at].name == name
+        and waits(before[at], reports[at])
+        and every higher in 0..at { not waits(before[higher], reports[higher]) }
+    }
   }
 
   // Power is released only past the margin, and then to the highest priority that lacks any.
@@ -151,8 +200,14 @@ pub fn Rack.arbitrate(edit self, reports: [Watts?], unlisted: TotalWatts = 0) ->
       and every higher in 0..at { before[higher].limit == before[higher].maximum }
   }
 
+  // When rebalancing, a device with nothing to give up below it needs one more step of headroom.
+  spec keeps_a_step =
+    (old @policy).rebalances and spare <= (old @policy).margin + (old @policy).step
+  claim if result is :release(at) and keeps_a_step { can_give_up_below(before, draws, at) }
   claim if result is :hold and spare > @policy.margin {
-    every device in before { device.limit == device.maximum }
+    every at, device in before {
+      device.limit == device.maximum or (keeps_a_step and not can_give_up_below(before, draws, at))
+    }
   }
 
   // The chosen device moves by one step, or by what's left of its range, and no other moves.
@@ -169,7 +224,7 @@ pub fn Rack.arbitrate(edit self, reports: [Watts?], unlisted: TotalWatts = 0) ->
 
   @record(reports)
   @unlisted = unlisted
-  decision = @decide()
+  decision = @decide(reports)
   @apply(decision)
   decision
 }
@@ -182,22 +237,50 @@ fn Rack.record(edit self, reports: [Watts?]) {
   for at, report in reports { @devices[at].draw = report else @devices[at].limit }
 }
 
-fn Rack.decide(self) -> Decision {
+fn Rack.decide(self, reports: [Watts?]) -> Decision {
   headroom = @headroom()
   if headroom < 0 {
-    lowest = @devices.find_last_where(device => device.has_room()) else return :exhausted
+    lowest = @lowest_with_room() else return :exhausted
     return :throttle(lowest)
   }
 
-  if headroom <= @policy.margin { return :hold }
+  if headroom <= @policy.margin {
+    return if @policy.rebalances { @decide_on_room(reports, headroom) } else { :hold }
+  }
+
   highest = @devices.find_where(device => device.is_throttled()) else return :hold
-  :release(highest)
+  if headroom <= @release_margin(highest) { :hold } else { :release(highest) }
+}
+
+fn Rack.lowest_with_room(self) -> Size? { @devices.find_last_where(device => device.has_room()) }
+
+fn Rack.decide_on_room(self, reports: [Watts?], headroom: i128) -> Decision {
+  // A draw over its limit may come from a late or stuck reading, which mustn't drain the rack.
+  excess = @devices.sum(device => max(device.draw - device.limit, 0))
+  if headroom + excess > @policy.margin { return :hold }
+
+  lowest = @lowest_with_room() else return :hold
+  for at in 0..lowest {
+    if @devices[at].is_waiting(reports[at]) { return :make_room(lowest, @devices[at].name) }
+  }
+
+  :hold
+}
+
+// Making room can leave up to a step more than the margin. That mustn't go straight back to the
+// device that gave it up, which has none below it with anything to give.
+fn Rack.release_margin(self, at: Size) -> Int {
+  if not @policy.rebalances or (@lowest_with_room() is some(lowest) and lowest > at) {
+    return @policy.margin
+  }
+
+  @policy.margin + @policy.step
 }
 
 fn Rack.apply(edit self, decision: Decision) {
   step = @policy.step
   match decision {
-    :throttle(at) => @devices[at].step_down(step)
+    :throttle(at) | :make_room(at, _) => @devices[at].step_down(step)
     :release(at) => @devices[at].step_up(step)
     :hold | :exhausted => {}
   }

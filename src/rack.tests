@@ -78,6 +78,58 @@ test "a rack with no devices holds" {
   expect rack.arbitrate([]) == :hold
 }
 
+// Returns a rack of a, b and c that rebalances, under a cap of 1000 W.
+fn rebalancing(start: [Watts?]) -> Rack {
+  var rack = rack_of(["a", "b", "c"], rebalances: true)
+  rack.resume(start)
+  rack
+}
+
+test "room is made from no headroom up to the margin, and only when rebalancing" {
+  (unlisted, decision) =
+    each((101, Decision.throttle(2)), (100, :make_room(2, "a")), (0, :make_room(2, "a")))
+
+  var rack = rebalancing([300, 300, 300]), plain = rack_of(["a", "b", "c"])
+  expect rack.arbitrate([300, 300, 300], unlisted) == decision and limits(rack) == [300, 300, 250]
+  plain.resume([300, 300, 300])
+  expect plain.arbitrate([300, 300, 300], unlisted) is :hold | :throttle(2)
+}
+
+test "a device waits if it's throttled, and reports at least 95% of its limit" {
+  (a, b, decision) = each(
+    (some(285), 300, Decision.make_room(2, "a")),
+    (some(284), 300, :make_room(2, "b")),
+    (none, 300, :make_room(2, "b")),
+    (none, 284, :hold),
+  )
+
+  var rack = rebalancing([300, 300, 400]), unthrottled = rebalancing([400, 400, 200])
+  expect rack.arbitrate([a.map(draw => Watts(draw)), b, 400]) == decision
+  expect unthrottled.arbitrate([400, 400, 200]) == :hold
+}
+
+test "room comes from the lowest device that has any, and never from one above" {
+  var rack = rebalancing([400, 300, 400])
+  expect rack.arbitrate([400, 300, 100], 150) == :hold
+  expect rack.arbitrate([400, 300, none]) == :throttle(2)
+  rack.resume([300, 300, 200])
+  expect rack.arbitrate([300, 300, 100], 250) == :make_room(1, "a")
+  expect rack.arbitrate([300, 250, none], 250) == :make_room(2, "a")
+}
+
+test "every draw that's over its limit counts against making room" {
+  var rack = rebalancing([300, 300, 300])
+  expect rack.arbitrate([330, 330, 299]) == :hold
+  expect rack.arbitrate([330, 330, 300]) == :make_room(2, "a")
+}
+
+test "a release needs one more step of headroom, unless a lower device has something to give up" {
+  var rack = rebalancing([400, 300, 400])
+  expect rack.arbitrate([400, 300, 100], 50) == :hold
+  expect rack.arbitrate([400, 300, 100], 49) == :release(1)
+  expect rack.arbitrate([400, 300, 101], 98) == :release(1)
+}
+
 expect Policy.new(1000, 0, 10) fails :no_step
 expect Policy.new(1000, 50, 49) fails :margin_below_step
 expect Device.new("a", 101, 100) is none

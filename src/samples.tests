@@ -2,8 +2,8 @@
 import ./rack { Device, Policy, Rack, Watts }
 
 // Returns a rack with steps of 50 W and a margin of 100 W, whose devices go from 100 W to 400 W.
-pub fn rack_of(names: [Str], cap: Watts = 1000) -> Rack {
-  policy = Policy.new(cap, 50, 100) catch _ { panic("the policy is valid") }
+pub fn rack_of(names: [Str], cap: Watts = 1000, rebalances: Bool = false) -> Rack {
+  policy = Policy.new(cap, 50, 100, rebalances) catch _ { panic("the policy is valid") }
   Rack.new(policy, names.map(name => Device.new(name, 100, 400) else panic("the range is valid")))
 }
 

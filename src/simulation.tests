@@ -10,7 +10,7 @@ test "simulated devices obey their limits, and the example is both throttled and
     draws = simulation.next_reading(lab)
     for at, device in lab.devices { expect draws[at] <= device.limit }
     match lab.arbitrate(all_reported(draws)) {
-      :throttle(_) => throttles += 1
+      :throttle(_) | :make_room(_, _) => throttles += 1
       :release(_) => releases += 1
       :hold | :exhausted => {}
     }

@@ -88,7 +88,13 @@ fn summary(app: App, title: Str) {
   ui.row(gap: 2, () => {
     total = if app.decision is none { "?" } else { "{app.rack.total()}" }
     ui.label("{total} of {policy.cap} W", style: Style { ..style, bold: true })
-    ui.label(status, style: style)
+
+    // This status has a name in it, which mustn't be cut short.
+    if app.decision is some(:make_room(_, _)) {
+      ui.column(width: :fill, () => ui.text(status, style: style))
+    } else {
+      ui.label(status, style: style)
+    }
   })
 }
 
@@ -98,6 +104,7 @@ fn rack_status(app: App) -> (Text, Style) {
   match decision {
     :exhausted => ("OVER by {-headroom} W, and nothing is left to throttle", alarm)
     :throttle(_) => ("OVER by {-headroom} W, throttling", alarm)
+    :make_room(_, waiting) => ("{headroom} W spare, making room for {waiting}", caution)
     :release(_) => ("{headroom} W spare, releasing", good)
     :hold if app.rack.devices.any(device => device.is_throttled()) => {
       ("{headroom} W spare, holding", caution)

@@ -141,6 +141,30 @@ test "nothing has been taken from a device whose maximum is 0" {
   expect bar(0, 0, 0) == "·".repeat(32)
 }
 
+// The first device is waiting, and the second has just given up a step for it.
+fn making_room(name: Str) -> App {
+  var two = rack_of([name, "storage"], cap: 700, rebalances: true)
+  two.resume([300, 400])
+  var app = App.new(two)
+  app.take_reading([300, 400])
+  app
+}
+
+test "the status names the device that room was made for, even after it has moved" {
+  var app = making_room("gpu7")
+  shown = screen(edit app, each("", shift_down))
+  expect shown.contains("700 of 700 W 0 W spare, making room for gpu7\n")
+  expect shown.contains("throttled storage from 400 to 350 W")
+  expect color_of(edit app, "making room") == :yellow
+}
+
+test "a long name in the status wraps" {
+  name = "{"n".repeat(each(30, 60, 150))}7"
+  var app = making_room(name)
+  summary = screen(edit app).cut_text("─").0
+  expect summary.contains("700 of 700 W") and summary.replace("\n", "").contains(name)
+}
+
 test "a long warning wraps, and leaves room for the table" {
   var app = lab()
   app.warning = "{"word ".repeat(20)}cause {"word ".repeat(900)}"
