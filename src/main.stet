@@ -1,4 +1,4 @@
-// rack-power RACK [--live FOLDER] [--every TIME]
+// rack-power RACK [--live FOLDER] [--every TIME] [--rebalance]
 //
 // Keeps a rack under its power cap, and shows its devices until the operator quits.
 must be proved
@@ -20,10 +20,11 @@ data Options {
   rack: cli.File,
   live: cli.File?,  // read FOLDER/readings and write FOLDER/limits, instead of simulating the load
   every: Interval = 250ms,  // how often to look for a reading
+  rebalance: Bool,  // take power from lower priorities for a device that's waiting for it
 }
 
 Options is cli.Cli {
-  rack as "RACK", live as "--live FOLDER", every as "--every TIME"
+  rack as "RACK", live as "--live FOLDER", every as "--every TIME", rebalance as "--rebalance"
 }
 
 type Interval = Duration where it > 0s, "has to be more than 0s"
@@ -38,9 +39,21 @@ type Failure { message: LogLine }
 type Source = simulated(Simulation) | live(LockedFolder)
 type State { app: App, source: Source }
 
-fn load_rack(path: Path) -> Rack {
+fn load_rack(path: Path, rebalances: Bool) -> Rack {
   contents = io.read(path) catch e { fail Failure { message: "can't read the rack: {e}" } }
-  rack_file.parse(contents) catch e { fail Failure { message: "the rack isn't valid: {e}" } }
+  rack_file.parse(contents, rebalances) catch e {
+    fail Failure { message: "the rack isn't valid: {e}" }
+  }
+}
+
+fn title(state: State) -> Text {
+  var details: Text = match state.source {
+    :simulated(_) => "simulated load"
+    :live(_) => "live"
+  }
+
+  if state.app.rack.policy.rebalances { details.add(", rebalancing") }
+  "Rack power ({details})"
 }
 
 fn show(edit state: State, interval: Duration) {
@@ -53,12 +66,7 @@ fn show(edit state: State, interval: Duration) {
     }
   }
 
-  title = match state.source {
-    :simulated(_) => "Rack power (simulated load)"
-    :live(_) => "Rack power (live)"
-  }
-
-  view.show(edit state.app, title)
+  view.show(edit state.app, title(state))
 
   // Left to the screen, Ctrl-Z would suspend the program, and nothing would protect the rack.
   if state.source is :live(_) { ui.intercept_keys(event => event is :key(:char('z'), :ctrl)) }
@@ -85,7 +93,7 @@ fn run_live(take rack: Rack, path: Path, interval: Duration) -> ui.Ending {
 }
 
 fn run(options: Options) -> ui.Ending {
-  rack = load_rack(options.rack.path())
+  rack = load_rack(options.rack.path(), options.rebalance)
   if options.live is some(folder) { return run_live(rack, folder.path(), options.every) }
   simulation = Simulation.new(Random.below(Int.max_value()))
   run_on_screen(State { app: App.new(rack), source: :simulated(simulation) }, options.every)

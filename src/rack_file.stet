@@ -47,13 +47,15 @@ spec fn DeviceEntry.describes(self, device: Device) -> Bool {
 }
 
 // The devices are listed in order of priority, with the highest first. They start unthrottled.
-pub fn parse(contents: [u8]) -> Rack {
+pub fn parse(contents: [u8], rebalances: Bool = false) -> Rack {
   // The rack is the one in the file.
   claim if succeeds {
     any json.decode_strict<RackFile>(source, _, _) returned file {
       source == contents and file.describes(result)
     }
   }
+
+  claim if succeeds { result.policy.rebalances == rebalances }
 
   // Readings and limits go by name, so no two devices may share one.
   claim if succeeds {
@@ -63,7 +65,10 @@ pub fn parse(contents: [u8]) -> Rack {
   }
 
   file = json.decode_strict<RackFile>(contents) catch e { fail Problem.malformed(e) }
-  policy = Policy.new(file.cap, file.step, file.margin) catch e { fail Problem.bad_policy(e) }
+  policy = Policy.new(file.cap, file.step, file.margin, rebalances) catch e {
+    fail Problem.bad_policy(e)
+  }
+
   if file.devices.is_empty() { fail Problem.no_devices }
 
   var devices = List<Device>(), names = Set<Text>()

@@ -20,6 +20,8 @@ const readme_rack = `
     {"name": "gpu7", "minimum": 150, "maximum": 700}]}
   `
 
+const lab_rack: [u8] = embed "../examples/lab.json"
+
 const overloaded = "storage 400\ngpu1 400\ngpu7 400\n"
 const shift_up = "\x1b[1;2A"
 const ctrl_c = "\x03"
@@ -327,5 +329,95 @@ test "a line that a reading may have still stops the start, if it's in the saved
   on_readme_rack(saved_limits: saved_limits, scene: () => {
     arbiter = start_command("rack.json --live live", has_terminal: true)
     expect arbiter.wait_for_exit(1s) == 1 and read_file("live/limits") == saved_limits
+  })
+}
+
+fn saved() -> Text { read_file("live/limits") else panic("there are limits") }
+
+// Every device reports its limit.
+fn send_busy() { send(saved()) }
+
+fn raise_gpu7(arbiter: HostProcess) {
+  arbiter.type_text("gpu7{shift_up}")
+  expect comes_to_show(arbiter, "1 gpu7")
+}
+
+test "a promotion brings power, a step at a time" {
+  on_readme_rack(saved_limits: "storage 300\ngpu7 600\n", scene: () => {
+    arbiter = start_live("--rebalance")
+    send_busy()
+    expect saved() == "storage 300\ngpu7 600\n" and shows(arbiter, "(live, rebalancing)")
+    raise_gpu7(arbiter)
+    for round, (gpu7, storage) in [(600, 250), (600, 200), (600, 150), (650, 150), (650, 100)] {
+      send_busy()
+      expect saved() == "gpu7 {gpu7}\nstorage {storage}\n"
+      if round == 0 {
+        expect shows(arbiter, "900 of 900 W  0 W spare, making room for gpu7")
+      }
+    }
+
+    for _ in 0..5 {
+      send_busy()
+      expect saved() == "gpu7 650\nstorage 100\n" and shows(arbiter, "750 of 900 W")
+    }
+  })
+}
+
+test "without the option, a promotion moves no limit" {
+  on_readme_rack(saved_limits: "storage 300\ngpu7 600\n", scene: () => {
+    arbiter = start_live()
+    raise_gpu7(arbiter)
+    for _ in 0..5 {
+      send_busy()
+      expect saved() == "gpu7 600\nstorage 300\n" and not shows(arbiter, "rebalancing")
+    }
+  })
+}
+
+test "a step that was given up doesn't come straight back" {
+  (option, gpu7) = each(("--rebalance", 500), ("", 550))
+  on_readme_rack(saved_limits: "storage 300\ngpu7 500\n", scene: () => {
+    arbiter = start_live(option)
+    send("storage 250\ngpu7 500\n")
+    expect saved() == "storage 300\ngpu7 {gpu7}\n" and shows(arbiter, "150 W spare")
+    send("storage 249\ngpu7 500\n")
+    expect saved() == "storage 300\ngpu7 {gpu7 + 50}\n"
+  })
+}
+
+// Sends busy readings until one moves nothing, and returns how many came before it.
+fn count_busy_moves() -> Int {
+  for moves in 0..100 {
+    before = saved()
+    send_busy()
+    if saved() == before { return moves }
+  }
+
+  panic("it never came to rest")
+}
+
+test "in the example lab, gpu8 gets its power from the lowest device that has any" {
+  files = [("rack.json", lab_rack), ("live/readings", "".bytes)]
+  scenarios.run(main.main, autostart: false, files: files, () => {
+    arbiter = start_live("--rebalance")
+    expect count_busy_moves() == 34 and shows(arbiter, "4380 of 4400 W")
+    expected = saved().replace("gpu8 150", "gpu8 450").replace("gpu4 600", "gpu4 200")
+    arbiter.type_text("gpu8{shift_up.repeat(7)}")
+    expect comes_to_show(arbiter, " 5 gpu8")
+    send_busy()
+    expect 1 + count_busy_moves() == 14
+    for _ in 0..5 {
+      send_busy()
+      expect saved().lines().sorted() == expected.lines().sorted()
+      expect shows(arbiter, "4280 of 4400 W")
+    }
+  })
+}
+
+test "a simulated load takes the option too" {
+  on_readme_rack(() => {
+    arbiter = start_command("rack.json --rebalance", has_terminal: true)
+    expect comes_to_show(arbiter, "(simulated load, rebalancing)")
+    expect shows(arbiter, "release margin 100 W")
   })
 }

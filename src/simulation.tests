@@ -19,6 +19,22 @@ test "simulated devices obey their limits, and the example is both throttled and
   expect throttles >= 10 and releases >= 10
 }
 
+test "room is made in the example for a device that's raised during the rush" {
+  var lab = rack_file.parse(example, rebalances: true), simulation = Simulation.new(each(0..5))
+  for _ in 0..30 {
+    _ = lab.arbitrate(all_reported(simulation.next_reading(lab)))
+  }
+
+  for upper in reverse 0..13 { lab.swap_with_next(upper) }
+
+  var decisions = List<rack.Decision>()
+  for _ in 30..rush_length {
+    decisions.push(lab.arbitrate(all_reported(simulation.next_reading(lab))))
+  }
+
+  expect decisions.any(decision => decision is :make_room(_, "scratch"))
+}
+
 test "a job stays with its device when the order changes" {
   var lab = rack_file.parse(example), simulation = Simulation.new(1)
   before = simulation.next_reading(lab)
