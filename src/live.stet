@@ -37,15 +37,16 @@ pub FolderError is Shown {
   }
 }
 
-pub fn LockedFolder.open(path: Path, edit rack: Rack) -> LockedFolder {
-  claim before start(_, _) { io.Folder.lock returned _ }
+// With `keeps_order`, the rack takes up the saved order as well as the saved limits.
+pub fn LockedFolder.open(path: Path, edit rack: Rack, keeps_order: Bool = false) -> LockedFolder {
+  claim before start(_, _, _) { io.Folder.lock returned _ }
   claim if succeeds { HeldLock.hold called }
 
   {
     folder = io.Folder.open_to_edit(path)
     lock = folder.lock(0s) catch io.Error { reason: :busy, .. } { fail FolderError.in_use }
     stat = folder.stat() else fail io.error(path, :missing)
-    feed = start(path, edit rack)
+    feed = start(path, edit rack, keeps_order)
     HeldLock.hold(take lock, stat)
     LockedFolder { path, feed }
   } catch e {
@@ -109,7 +110,7 @@ spec fn is_safe_to_read(found: io.Stat?) -> Bool { found is none or found?.kind 
 
 // Carries on from the limits of an earlier run, so that a restart doesn't release them all at once.
 // A reading that's already there is of unknown age, so it's never used.
-fn start(folder: Path, edit rack: Rack) -> Feed {
+fn start(folder: Path, edit rack: Rack, keeps_order: Bool = false) -> Feed {
   claim before io.read_text(_, _) {
     last io.stat_no_follow returned found and is_safe_to_read(found)
   }
@@ -128,6 +129,7 @@ fn start(folder: Path, edit rack: Rack) -> Feed {
 
   saved = io.read_text(path) catch io.Error { reason: :missing, .. } { "" }
   rack.resume(watt_lines.parse_limits(saved, rack))
+  if keeps_order { rack.restore_order(watt_lines.saved_ranks(saved, rack)) }
   io.save(path, watt_lines.format_limits(rack))
   Feed { last_used: io.stat("{folder}/readings") }
 }

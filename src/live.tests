@@ -497,3 +497,23 @@ test "no release takes a steady load over the cap, even as bad lines come and go
     }
   }
 }
+
+test "a device with no saved line keeps its place, and the rest are in their saved order" (
+  servers: List<Server>,
+  has_blank_lines: Bool,
+) {
+  listed = Set.of(servers.map(server => "{server.name}")).keys()
+  line_end = if has_blank_lines { " \r\n\n" } else { "\n" }
+  io.make_folders("live")
+  io.save("live/limits", listed.map(name => " {name} {200 + name.size}{line_end}").join(""))
+  var lab = rack_of(Server.all.map(server => server.name))
+  _ = start("live", edit lab, keeps_order: true)
+
+  var left = copy listed, expected = ""
+  for server in Server.all {
+    name = if listed.has(server.name) { left.remove(0) } else { "{server.name}" }
+    expected.add("{name} {if listed.has(name) { 200 + name.size } else { 400 }}\n")
+  }
+
+  expect saved() == expected and watt_lines.format_limits(lab) == expected
+}

@@ -88,7 +88,11 @@ fn run_on_screen(take state: State, interval: Duration) -> ui.Ending {
 }
 
 fn run_live(take rack: Rack, path: Path, interval: Duration) -> ui.Ending {
-  folder = LockedFolder.open(path, edit rack) catch e { fail Failure { message: "{e}" } }
+  keeps_order = rack.policy.rebalances
+  folder = LockedFolder.open(path, edit rack, keeps_order) catch e {
+    fail Failure { message: "{e}" }
+  }
+
   run_on_screen(State { app: App.new(rack), source: :live(folder) }, interval)
 }
 

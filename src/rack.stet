@@ -110,6 +110,23 @@ pub fn Rack.resume(edit self, limits: [Watts?]) {
   }
 }
 
+// Takes up the order of an earlier run. `ranks` says how far down each device was, if it was there.
+pub fn Rack.restore_order(edit self, ranks: [Int?]) {
+  require ranks.size == @devices.size
+
+  // No device is lost or changed, and one with no rank keeps its place.
+  claim @policy == old @policy and @unlisted == old @unlisted
+  claim @devices.size == ranks.size and every device in old @devices { @devices.has(device) }
+  claim every at, rank in ranks {
+    if rank is none { @devices[at] == (old @devices)[at] }
+  }
+
+  places = List.filled_by(ranks.size, at => at).filter(at => ranks[at] is not none)
+  ranked = places.sorted_by(at => ranks[at] else panic("it has a rank"))
+  before = copy @devices
+  for index, place in places { @devices[place] = before[ranked[index]] }
+}
+
 pub fn Rack.total(self) -> i128 { i128(@devices.sum(device => Int(device.draw))) + @unlisted }
 
 // This is negative when the rack is over its cap.

@@ -421,3 +421,71 @@ test "a simulated load takes the option too" {
     expect shows(arbiter, "release margin 100 W")
   })
 }
+
+const promoted = "gpu7 600\nstorage 300\n"
+
+test "room is made only for a device that reports nearly all of its limit" {
+  (readings, total, storage, warnings) = each(
+    ("gpu7 570\nstorage 280\n", 850, 250, 0),
+    ("gpu7 569\nstorage 280\n", 849, 300, 0),
+    ("gpu7 N/A\nstorage 280\n", 880, 300, 2),
+    ("gpu7 600\n", 900, 250, 1),
+    ("gpu7 600\nstorage 100\ngpu9 150\n", 850, 300, 1),
+  )
+
+  on_readme_rack(saved_limits: promoted, scene: () => {
+    arbiter = start_live("--rebalance")
+    send(readings)
+    expect saved() == "gpu7 600\nstorage {storage}\n" and shows(arbiter, "{total} of 900 W")
+    expect warning(arbiter).size == warnings
+    expect warning(arbiter).has(storage_left_out) == not readings.contains("storage")
+  })
+}
+
+test "a stuck reading doesn't drain the rack" {
+  on_readme_rack(saved_limits: promoted, scene: () => {
+    _ = start_live("--rebalance")
+    for storage in [250, 200] + List.filled(18, 150) {
+      send(promoted)
+      expect saved() == "gpu7 600\nstorage {storage}\n"
+    }
+  })
+}
+
+test "the margin is enough for a release, if a lower device has power to give up" {
+  on_readme_rack(saved_limits: "gpu7 500\nstorage 300\n", scene: () => {
+    _ = start_live("--rebalance")
+    send("storage 299\ngpu7 500\n")
+    expect saved() == "gpu7 550\nstorage 300\n"
+  })
+}
+
+fn quit(arbiter: HostProcess) {
+  arbiter.type_text(ctrl_q)
+  expect arbiter.wait_for_exit(1s) == 0
+}
+
+test "a new device keeps its place, and a start without the option forgets the saved order" {
+  on_readme_rack(saved_limits: promoted, scene: () => {
+    login = `{"name": "login", "minimum": 50, "maximum": 100}`
+    with_login = readme_rack.replace("300},", "300}, {login},")
+    write_file("rack.json", with_login)
+    first = start_live("--rebalance")
+    expect saved() == "gpu7 600\nlogin 100\nstorage 300\n"
+    quit(first)
+
+    second = start_live()
+    expect saved() == "storage 300\nlogin 100\ngpu7 600\n" and read_file("rack.json") == with_login
+    expect not shows(second, "reordered") and not shows(second, "rebalancing")
+  })
+}
+
+test "a folder that's made anew leaves the order alone, even with the option" {
+  on_readme_rack(saved_limits: promoted, scene: () => {
+    arbiter = start_live("--rebalance")
+    make_folder_anew()
+    write_file("live/limits", "storage 200\ngpu7 500\n")
+    wait(600ms)
+    expect saved() == "gpu7 500\nstorage 200\n" and shows(arbiter, "1 gpu7")
+  })
+}

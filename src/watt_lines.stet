@@ -55,6 +55,16 @@ pub fn parse_limits(text: Str, rack: Rack) -> List<Watts?> {
   rack.devices.map(device => by_name.get(device.name))
 }
 
+// Returns how far down the saved limits each device is, or none for one that has no line.
+pub fn saved_ranks(text: Str, rack: Rack) -> List<Int?> {
+  var by_name = Map<Text, Int>()
+  for index, line in text.lines() {
+    if parse_line(line) is some((name, _)) { by_name[name] = index }
+  }
+
+  rack.devices.map(device => by_name.get(device.name))
+}
+
 // A good line for a server that isn't in the rack.
 pub data Unlisted { name: Text, watts: Watts }
 
