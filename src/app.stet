@@ -31,6 +31,8 @@ pub type App {
   pub readonly changes: List<Change> = [],
   // What's wrong with the readings, if anything, with a line for each thing.
   pub warning: Text = "",
+  // Why a move hasn't been saved, if it should have been. A good reading doesn't clear this.
+  pub order_warning: Text = "",
 }
   claim @selected < @rack.devices.size
   // Each frame works through the search, so a huge one would hold up the decisions.

@@ -10,7 +10,14 @@ const quiet_time = 10s
 
 // The folder, which only one arbiter may use at a time, since two would each overwrite the other's
 // limits.
-pub type LockedFolder { path: Path, feed: Feed }
+pub type LockedFolder { path: Path, feed: Feed, order: KeptOrder? }
+
+// What the rack's order is compared with, if it's being kept.
+type KeptOrder {
+  in_rack_file: List<Text>,
+  // This is none after a write that failed, which may have left either order there.
+  in_limits: List<Text>?,
+}
 
 // The screen's state is copied for each event, and a lock can't be, so it's kept behind a port.
 pub shared port HeldLock = LockHolder { hold, release, covers }
@@ -37,7 +44,8 @@ pub FolderError is Shown {
   }
 }
 
-// With `keeps_order`, the rack takes up the saved order as well as the saved limits.
+// With `keeps_order`, the rack takes up the saved order as well as the saved limits, and each
+// move is saved.
 pub fn LockedFolder.open(path: Path, edit rack: Rack, keeps_order: Bool = false) -> LockedFolder {
   claim before start(_, _, _) { io.Folder.lock returned _ }
   claim if succeeds { HeldLock.hold called }
@@ -46,9 +54,16 @@ pub fn LockedFolder.open(path: Path, edit rack: Rack, keeps_order: Bool = false)
     folder = io.Folder.open_to_edit(path)
     lock = folder.lock(0s) catch io.Error { reason: :busy, .. } { fail FolderError.in_use }
     stat = folder.stat() else fail io.error(path, :missing)
+    in_rack_file = rack.order()
     feed = start(path, edit rack, keeps_order)
     HeldLock.hold(take lock, stat)
-    LockedFolder { path, feed }
+    order = if keeps_order {
+      some(KeptOrder { in_rack_file, in_limits: rack.order() })
+    } else {
+      none
+    }
+
+    LockedFolder { path, feed, order }
   } catch e {
     fail match e {
       FolderError(reason) => reason
@@ -58,7 +73,8 @@ pub fn LockedFolder.open(path: Path, edit rack: Rack, keeps_order: Bool = false)
   }
 }
 
-// Looks for a reading, once it's sure of the lock. `now` is the time since the screen appeared.
+// Saves any move, and then looks for a reading, once it's sure of the lock. `now` is the time since
+// the screen appeared.
 pub fn LockedFolder.poll(edit self, edit app: App, now: Duration) {
   claim before Feed.poll(_, _, _, _) {
     last LockedFolder.is_still_locked returned true or LockedFolder.open returned _
@@ -70,6 +86,9 @@ pub fn LockedFolder.poll(edit self, edit app: App, now: Duration) {
   claim is_same_place(app, old app)
   claim never panics except [prelude.Slice.sum]
 
+  // A decision writes the order too, but doesn't note that in `in_limits`. So this comes first.
+  @save_order(edit app)
+
   {
     if not @is_still_locked() { @reopen(edit app) }
   } catch e {
@@ -78,6 +97,34 @@ pub fn LockedFolder.poll(edit self, edit app: App, now: Duration) {
   }
 
   @feed.poll(@path, edit app, now)
+}
+
+// Writes the order to `limits`, if it's being kept and may not be there yet.
+pub fn LockedFolder.save_order(edit self, edit app: App) {
+  if @order is none or @order?.in_limits == app.rack.order() { return }
+
+  app.order_warning = ""
+  {
+    if not @is_still_locked() { @reopen(edit app) }
+    save_if_locked(@path, app.rack)
+  } catch e {
+    app.order_warning = "The new order isn't saved: {e}"
+  }
+
+  if edit @order is some(order) {
+    order.in_limits = if app.order_warning.is_empty() { app.rack.order() } else { none }
+  }
+}
+
+// This writes to the very folder that it has checked, even if another takes its name meanwhile.
+fn save_if_locked(path: Path, rack: Rack) {
+  folder = io.Folder.open_to_edit(path)
+  if not (folder.stat() is some(found) and HeldLock.covers(found)) { fail io.error(path, :changed) }
+  folder.save("limits", watt_lines.format_limits(rack))
+}
+
+pub fn LockedFolder.is_reordered(self, rack: Rack) -> Bool {
+  @order is some(order) and order.in_rack_file != rack.order()
 }
 
 // A lock stays with its folder when that's moved or removed, and doesn't cover a new one.
@@ -97,6 +144,7 @@ fn LockedFolder.reopen(edit self, edit app: App) {
   var rack = copy app.rack
   var next = LockedFolder.open(@path, edit rack)
   next.feed.used_at = @feed.used_at
+  next.order = @order
   self = next
   app.resume(rack.devices.map(device => device.limit))
 }

@@ -517,3 +517,86 @@ test "a device with no saved line keeps its place, and the rest are in their sav
 
   expect saved() == expected and watt_lines.format_limits(lab) == expected
 }
+
+// The arbiter keeps its order, and c is selected.
+fn keeping_order() -> (LockedFolder, App) {
+  io.make_folders("live")
+  var lab = rack_of(["a", "b", "c"], rebalances: true)
+  var folder = LockedFolder.open("live", edit lab, keeps_order: true), app = App.new(lab)
+  app.select(2)
+  (folder, app)
+}
+
+test "a move that can't be saved stands, with one warning that goes once it's written" {
+  var (folder, app) = keeping_order()
+  app.move_selected(:up)
+  Fs.free_bytes = 0
+  for _ in 0..3 { folder.poll(edit app, 0s) }
+  expect names(app.rack) == ["a", "c", "b"] and saved() == "a 400\nb 400\nc 400\n"
+  expect app.order_warning.starts_with("The new order isn't saved")
+  expect app.order_warning.lines().size == 1
+  Fs.free_bytes = 1_000_000
+  folder.poll(edit app, 0s)
+  expect saved() == "a 400\nc 400\nb 400\n" and app.order_warning == ""
+}
+
+test "a saved move outlasts a power cut, and isn't written again" {
+  var (folder, app) = keeping_order()
+  app.move_selected(:up)
+  folder.poll(edit app, 0s)
+  version = io.stat("live/limits")
+  folder.poll(edit app, 1s)
+  expect io.stat("live/limits") == version
+  Disk.restart(each(0..10))
+  expect saved() == "a 400\nc 400\nb 400\n"
+}
+
+test "a move that's undone is saved, whichever call failed as it was first written" {
+  var (folder, app) = keeping_order()
+  app.move_selected(:up)
+  Fs.failing_calls = [each(0..40)]
+  folder.poll(edit app, 0s)
+  Fs.failing_calls = []
+  app.move_selected(:down)
+  folder.poll(edit app, 1s)
+  expect saved() == "a 400\nb 400\nc 400\n" and app.order_warning == ""
+}
+
+test "a folder that takes the locked one's name just after the check isn't written to" {
+  (_, app) = keeping_order()
+  io.rename("live", "old")
+  io.make_folders("live")
+  expect save_if_locked("live", app.rack) fails io.Error { reason: :changed, .. }
+  expect io.list_names("live").is_empty()
+}
+
+type Incident = raise | lower | new_folder | look(Look)
+
+test "whatever fails, a look leaves the right watts, and the order or else a warning" (
+  incidents: List<Incident>,
+) {
+  var (folder, app) = keeping_order()
+  for round, incident in incidents + [:look(Look { draw: none, failing_calls: [] })] {
+    match incident {
+      :raise => app.move_selected(:up)
+      :lower => app.move_selected(:down)
+      :new_folder => {
+        io.rename("live", "./old{round}")
+        io.make_folders("live")
+        io.copy_file("./old{round}/limits", "live/limits")
+      }
+      :look(look) => {
+        if look.draw is some(draw) { io.save("live/readings", "a 400\nb 400\nc {draw}\n") }
+        order = names(app.rack)
+        Fs.failing_calls = look.failing_calls.map(calls => Int(calls))
+        folder.poll(edit app, 0s)
+        Fs.failing_calls = []
+
+        in_force = watt_lines.format_limits(app.rack)
+        expect names(app.rack) == order and saved().lines().sorted() == in_force.lines().sorted()
+        expect saved() == in_force or not app.order_warning.is_empty()
+        expect app.order_warning.is_empty() or not look.failing_calls.is_empty()
+      }
+    }
+  }
+}

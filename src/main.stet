@@ -20,7 +20,8 @@ data Options {
   rack: cli.File,
   live: cli.File?,  // read FOLDER/readings and write FOLDER/limits, instead of simulating the load
   every: Interval = 250ms,  // how often to look for a reading
-  rebalance: Bool,  // take power from lower priorities for a device that's waiting for it
+  // take power from lower priorities for a device that's waiting, and keep a live order
+  rebalance: Bool,
 }
 
 Options is cli.Cli {
@@ -53,6 +54,10 @@ fn title(state: State) -> Text {
   }
 
   if state.app.rack.policy.rebalances { details.add(", rebalancing") }
+  if state.source is :live(folder) and folder.is_reordered(state.app.rack) {
+    details.add(", reordered")
+  }
+
   "Rack power ({details})"
 }
 
@@ -80,6 +85,14 @@ fn run_on_screen(take state: State, interval: Duration) -> ui.Ending {
     })
   }) catch e {
     fail Failure { message: "can't use the terminal: {e}" }
+  }
+
+  // There's no next look to save a last move.
+  if edit state.source is :live(folder) {
+    folder.save_order(edit state.app)
+    if not state.app.order_warning.is_empty() {
+      io.print_error("rack-power: {state.app.order_warning}")
+    }
   }
 
   // If a signal stopped the program, it exits by that signal once main has returned.

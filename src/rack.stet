@@ -127,6 +127,8 @@ pub fn Rack.restore_order(edit self, ranks: [Int?]) {
   for index, place in places { @devices[place] = before[ranked[index]] }
 }
 
+pub fn Rack.order(self) -> List<Text> { @devices.map(device => device.name) }
+
 pub fn Rack.total(self) -> i128 { i128(@devices.sum(device => Int(device.draw))) + @unlisted }
 
 // This is negative when the rack is over its cap.

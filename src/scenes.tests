@@ -489,3 +489,81 @@ test "a folder that's made anew leaves the order alone, even with the option" {
     expect saved() == "gpu7 500\nstorage 200\n" and shows(arbiter, "1 gpu7")
   })
 }
+
+const shift_down = "\x1b[1;2B"
+
+// The folder is there, but has no saved limits.
+fn on_new_readme_rack(scene: fn()) {
+  files = [("rack.json", readme_rack.bytes), ("live/readings", "".bytes)]
+  scenarios.run(main.main, autostart: false, files: files, scene)
+}
+
+test "a move is saved by Ctrl-Q or the next look, and the title says while the order differs" {
+  on_new_readme_rack(() => {
+    first = start_live("--rebalance --every 60s")
+    expect not shows(first, "reordered")
+    first.type_text("gpu7{shift_up}")
+    quit(first)
+    expect saved() == "gpu7 700\nstorage 300\n"
+
+    second = start_live("--rebalance")
+    expect shows(second, "1 gpu7") and shows(second, "(live, rebalancing, reordered)")
+    expect shows(second, "release margin 100 W")
+    second.type_text(shift_down)
+    wait(300ms)
+    expect shows(second, "2 gpu7") and not shows(second, "reordered")
+    expect saved() == "storage 300\ngpu7 700\n" and read_file("rack.json") == readme_rack
+  })
+}
+
+test "a move is saved after Ctrl-C or a signal too" {
+  is_signal = each(false, true)
+  on_new_readme_rack(() => {
+    arbiter = start_live("--rebalance --every 60s")
+    raise_gpu7(arbiter)
+    if is_signal { arbiter.signal(:term) } else { arbiter.type_text(ctrl_c) }
+    expect arbiter.wait_for_exit(1s) == if is_signal { 143 } else { 130 }
+    expect saved() == "gpu7 700\nstorage 300\n"
+  })
+}
+
+test "without the option, a move is neither saved nor marked" {
+  on_new_readme_rack(() => {
+    arbiter = start_live()
+    raise_gpu7(arbiter)
+    wait(1s)
+    expect not shows(arbiter, "reordered")
+    quit(arbiter)
+    expect saved() == "storage 300\ngpu7 700\n"
+  })
+}
+
+test "a move isn't written to a folder that another arbiter holds, at a look or at Ctrl-Q" {
+  on_new_readme_rack(() => {
+    first = start_live("--rebalance --every 2s")
+    make_folder_anew()
+    _ = start_live()
+    raise_gpu7(first)
+    has_looked = each(false, true)
+    if has_looked {
+      wait(5s)
+      expect shows(first, "1 gpu7") and saved() == "storage 300\ngpu7 700\n"
+      expect warning(first).has("The new order isn't saved: another arbiter is using that folder")
+    }
+
+    quit(first)
+    expect saved() == "storage 300\ngpu7 700\n"
+    expect first.terminal_output().contains("rack-power: The new order isn't saved")
+  })
+}
+
+test "Ctrl-Q saves a move in a folder that has been made anew, with the limits that it holds" {
+  on_new_readme_rack(() => {
+    arbiter = start_live("--rebalance --every 60s")
+    make_folder_anew()
+    write_file("live/limits", "storage 200\ngpu7 500\n")
+    raise_gpu7(arbiter)
+    quit(arbiter)
+    expect saved() == "gpu7 500\nstorage 200\n"
+  })
+}

@@ -39,7 +39,7 @@ pub fn show(edit app: App, title: Str) {
     summary(app, title)
 
     // Each line has rows of its own, so that a long one can't hide the rest.
-    for line in app.warning.lines() {
+    for line in app.warning.lines() + app.order_warning.lines() {
       ui.column(height: :at_most(2), () => ui.text(line, style: alarm))
     }
 
