@@ -124,7 +124,13 @@ pub fn Rack.restore_order(edit self, ranks: [Int?]) {
   places = List.filled_by(ranks.size, at => at).filter(at => ranks[at] is not none)
   ranked = places.sorted_by(at => ranks[at] else panic("it has a rank"))
   before = copy @devices
-  for index, place in places { @devices[place] = before[ranked[index]] }
+  for index, place in places {
+    invariant every done in 0..index { @devices[places[done]] == before[ranked[done]] }
+
+    @devices[place] = before[ranked[index]]
+  }
+
+  prove every at in 0..ranks.size { ranks[at] is none or ranked.has(at) }
 }
 
 pub fn Rack.order(self) -> List<Text> { @devices.map(device => device.name) }
@@ -169,6 +175,10 @@ pub fn all_reported(draws: [Watts]) -> List<Watts?> { draws.map(draw => some(dra
 
 // Each device counts as drawing what it reported, or else its limit.
 pub spec fn Rack.counted(self, reports: [Watts?]) -> [Watts] {
+  require reports.size == @devices.size
+  claim result.size == reports.size
+  claim every at, report in reports { result[at] == (report else @devices[at].limit) }
+
   range_list(0, reports.size).map(at => reports[at] else @devices[at].limit)
 }
 

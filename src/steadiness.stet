@@ -26,14 +26,15 @@ fn Moves.note(edit self, before: Rack, after: Rack) {
   }
 }
 
-// While the same reading keeps coming, limits only fall or only rise.
+// While the same reading keeps coming, limits only fall or only rise. This and the next two such
+// proofs are for a rack that doesn't rebalance, since one that does moves power between devices.
 pub fn never_flaps_on_steady_reading(
   take rack: Rack,
   draws: [Watts],
   unlisted: TotalWatts,
   rounds: Size,
 ) -> Bool {
-  require draws.size == rack.devices.size
+  require draws.size == rack.devices.size, not rack.policy.rebalances
   claim result
 
   var moves = Moves {}
@@ -66,7 +67,7 @@ pub fn never_flaps_on_steady_load(
   unlisted: TotalWatts,
   rounds: Size,
 ) -> Bool {
-  require demands.size == rack.devices.size
+  require demands.size == rack.devices.size, not rack.policy.rebalances
   claim result
 
   var moves = Moves {}, draws = draws_under(rack, demands)
@@ -163,9 +164,9 @@ fn take_steady_reports(edit app: App, habits: [Habit], rest: Rest) {
   claim app.rack.policy == start.policy and app.rack.devices.size == habits.size
   claim counted_at_minimums(app.rack, habits) == least
 
-  // Limits fall only over the cap, and rise only past the margin.
+  // Limits fall only over the cap or to rebalance, and rise only past the margin.
   claim every at in 0..habits.size {
-    (spare < 0 or app.rack.devices[at].limit >= start.devices[at].limit)
+    (spare < 0 or start.policy.rebalances or app.rack.devices[at].limit >= start.devices[at].limit)
       and (spare > start.policy.margin or app.rack.devices[at].limit <= start.devices[at].limit)
   }
 
@@ -173,7 +174,9 @@ fn take_steady_reports(edit app: App, habits: [Habit], rest: Rest) {
   claim if spare < 0 {
     spare <= cap - counted_under(app.rack, habits).sum() <= spare + start.policy.step
   } else {
-    0 <= cap - counted_under(app.rack, habits).sum() <= spare
+    0
+      <= cap - counted_under(app.rack, habits).sum()
+      <= spare + if start.policy.rebalances { start.policy.step } else { 0 }
   }
 
   // Over the cap, a step is used up, unless it would do no good.
@@ -185,13 +188,20 @@ fn take_steady_reports(edit app: App, habits: [Habit], rest: Rest) {
   reports = reports_under(app.rack, habits)
   app.take_reports(Reading { reports, unlisted: rest.unlisted, first_skipped: rest.first_skipped })
   prove app.rack.devices.map(device => device.draw) == draws
+  prove start.counted(reports_under(start, habits)) == draws
   spec made = app.decision else :hold
   prove (app.rack, made) == arbitrated(start, reports_under(start, habits), app.rack.unlisted)
   spec next = counted_under(app.rack, habits)
-  prove if made is :throttle(at) | :release(at) { next == draws.with_item_at(at, next[at]) }
+  prove if made is :throttle(at) | :make_room(at, _) | :release(at) {
+    next == draws.with_item_at(at, next[at])
+  }
+
   prove if made is :hold | :exhausted { next == draws }
   prove if made is :exhausted { draws == least }
-  prove if made is :throttle(at) { draws[at] - start.policy.step <= next[at] <= draws[at] }
+  prove if made is :throttle(at) | :make_room(at, _) {
+    draws[at] - start.policy.step <= next[at] <= draws[at]
+  }
+
   prove if made is :release(at) { draws[at] <= next[at] <= draws[at] + start.policy.step }
   if app.decision is some(:throttle(at)) {
     proof one_step_fewer(start.devices[at].limit - start.devices[at].minimum, start.policy.step)
@@ -209,7 +219,7 @@ pub fn never_flaps_on_steady_reports(
   rest: Rest,
   rounds: Size,
 ) -> Bool {
-  require habits.size == app.rack.devices.size
+  require habits.size == app.rack.devices.size, not app.rack.policy.rebalances
   claim result
 
   policy = copy app.rack.policy
