@@ -1,8 +1,10 @@
 // Proofs that no device flaps, and that the rack gets under its cap. Each public function here puts
 // a rack through any number of decisions, and returns whether it behaved. The program itself never
 // calls them.
+part rebalancing
+
 import ./app { App, arbitrated }
-import ./rack { Rack, TotalWatts, Watts, all_reported }
+import ./rack { Decision, Rack, TotalWatts, Watts, all_reported, can_give_up_below, waits }
 import ./watt_lines { Reading, Unlisted }
 
 // Which ways the limits have been seen to move.

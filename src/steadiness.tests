@@ -93,3 +93,56 @@ test "reordering a steady rack doesn't make it flap, or keep it over its cap" (
   expect not (moves.has_fallen and moves.has_risen)
   expect rack.total() <= max(Int(cap), loads.sum(load => min(load.later_demand, load.minimum)))
 }
+
+// A device of a rack that rebalances. It starts `taken` watts below its maximum, if it can.
+data Start { load: Load, taken: Small, is_left_out: Bool }
+
+fn rebalancing_rack(starts: [Start], policy: Policy) -> Rack {
+  var rack = Rack.new(policy, devices_for(starts.map(start => start.load)))
+  rack.resume(starts.map(start => {
+    some(Watts(max(start.load.minimum + start.load.range - start.taken, 0)))
+  }))
+
+  rack
+}
+
+test "when rebalancing, each limit moves one way, and none is left waiting above one with power" (
+  starts: List<Start>,
+  spare: Small,
+  step: Small,
+  lag: Lag,
+) {
+  // Most racks that are drawn at random are far from their cap, where no room is made.
+  habits: List<Habit> = starts.map(start => {
+    if start.is_left_out { :silent } else { :wants(start.load.demand + start.load.later_demand) }
+  })
+
+  cap = max(
+    counted_under(rebalancing_rack(starts, Policy.new(0, 1, 1)), habits).sum() + spare - 10,
+    0,
+  )
+  policy = Policy.new(cap, step + 1, (step + 1) * (lag + 1), rebalances: true)
+  var rack = rebalancing_rack(starts, policy)
+  expect never_flaps_when_rebalancing(rack, habits, 0, 10)
+
+  // Late readings are allowed for by a step of margin each, as without rebalancing.
+  var seen = rack.devices.map(device => [Int(device.limit)].sorted())
+  var on_the_way = List.filled(lag, reports_under(rack, habits)), holds = 0
+  while holds <= lag {
+    on_the_way.push(reports_under(rack, habits))
+    decision = rack.arbitrate(on_the_way.remove(0))
+    holds = if decision is :hold | :exhausted { holds + 1 } else { 0 }
+    for at, device in rack.devices {
+      if seen[at].last() != device.limit { seen[at].push(device.limit) }
+      expect seen[at].is_sorted() or seen[at].reversed().is_sorted()
+    }
+  }
+
+  for at, device in rack.devices {
+    if not starts[at].is_left_out
+        and device.is_throttled()
+        and device.draw * 100 >= device.limit * 95 {
+      expect rack.devices[at + 1..].all(lower => lower.draw <= lower.minimum)
+    }
+  }
+}
