@@ -32,6 +32,33 @@ fn turns_back(first: Watts, before: Watts, after: Watts) -> Bool {
   (before < first and after > before) or (before > first and after < before)
 }
 
+// How much farther each limit could move, if it never turns back.
+spec fn watts_left(rack: Rack, start: Rack) -> [Int] {
+  require rack.devices.size == start.devices.size
+
+  range_list(0, rack.devices.size).map(at => {
+    device = start.devices[at]
+    device.maximum - device.minimum - (rack.devices[at].limit - device.limit).abs()
+  })
+}
+
+spec fn have_same_limits(a: Rack, b: Rack) -> Bool {
+  a.devices.size == b.devices.size
+    and every at, device in a.devices { device.limit == b.devices[at].limit }
+}
+
+spec fn keep_to_limits(habits: [Habit]) -> Bool {
+  every habit in habits { habit is not :fixed(_) }
+}
+
+// No device is waiting while one below it has power to give up.
+spec fn is_fair(rack: Rack, habits: [Habit]) -> Bool {
+  every at, device in rack.devices {
+    not (waits(device, habits[at].report(device.limit))
+      and can_give_up_below(rack.devices, counted_under(rack, habits), at))
+  }
+}
+
 // Makes one decision. The two proofs below are built on what that does.
 fn rebalance(edit rack: Rack, start: Rack, habits: [Habit], unlisted: TotalWatts) -> Decision {
   proved require is_on_course(rack, start, habits, unlisted)
@@ -43,11 +70,20 @@ fn rebalance(edit rack: Rack, start: Rack, habits: [Habit], unlisted: TotalWatts
       and (device.limit <= before.devices[at].limit or spare_under(rack, habits, unlisted) >= 0)
   }
 
+  claim if result is :hold | :exhausted {
+    have_same_limits(rack, before)
+  } else {
+    0 <= watts_left(rack, start).sum() < watts_left(before, start).sum()
+  }
+
+  claim if result is :hold | :exhausted and keep_to_limits(habits) { is_fair(rack, habits) }
+
   spec draws = counted_under(before, habits)
   spec step = before.policy.step
   reports = reports_under(rack, habits)
   prove before.counted(reports) == draws
   made = rack.arbitrate(reports, unlisted)
+  prove if keep_to_limits(habits) { total_within_limits(before.devices, draws) == draws.sum() }
   spec next = counted_under(rack, habits)
   prove if made is :throttle(at) | :make_room(at, _) | :release(at) {
     next == draws.with_item_at(at, next[at])
@@ -56,6 +92,13 @@ fn rebalance(edit rack: Rack, start: Rack, habits: [Habit], unlisted: TotalWatts
   prove if made is :hold | :exhausted { next == draws }
   prove if made is :throttle(at) | :make_room(at, _) { draws[at] - step <= next[at] <= draws[at] }
   prove if made is :release(at) { draws[at] <= next[at] <= draws[at] + step }
+  spec left = watts_left(rack, start)
+  prove every watts in left { watts >= 0 }
+  prove if made is :throttle(at) | :make_room(at, _) | :release(at) {
+    left == watts_left(before, start).with_item_at(at, left[at])
+      and left[at] < watts_left(before, start)[at]
+  }
+
   made
 }
 
@@ -87,4 +130,33 @@ pub fn never_flaps_when_rebalancing(
   }
 
   true
+}
+
+// Sooner or later a decision moves nothing. If the devices keep to their limits, none is then
+// waiting while one below it has power to give up.
+pub fn comes_to_rest(start: Rack, habits: [Habit], unlisted: TotalWatts) -> Rack {
+  require habits.size == start.devices.size, start.policy.rebalances
+  claim terminates
+  claim result.devices.size == habits.size
+  claim if keep_to_limits(habits) { is_fair(result, habits) }
+
+  var rack = copy start
+  loop {
+    invariant is_on_course(rack, start, habits, unlisted)
+    decreases watts_left(rack, start).sum()
+
+    if rebalance(edit rack, start, habits, unlisted) is :hold | :exhausted { return rack }
+  }
+}
+
+// A decision that moves nothing is followed by another, and so on for ever.
+pub fn stays_at_rest(take rack: Rack, habits: [Habit], unlisted: TotalWatts) -> Bool {
+  require habits.size == rack.devices.size
+  claim result
+
+  spec before = rack
+  if rack.arbitrate(reports_under(rack, habits), unlisted) is not :hold | :exhausted { return true }
+  prove reports_under(rack, habits) == reports_under(before, habits)
+  prove rack.counted(reports_under(rack, habits)) == before.counted(reports_under(before, habits))
+  rack.arbitrate(reports_under(rack, habits), unlisted) is :hold | :exhausted
 }

@@ -4,7 +4,9 @@
 part rebalancing
 
 import ./app { App, arbitrated }
-import ./rack { Decision, Rack, TotalWatts, Watts, all_reported, can_give_up_below, waits }
+import ./rack {
+  Decision, Rack, TotalWatts, Watts, all_reported, can_give_up_below, waits, total_within_limits,
+}
 import ./watt_lines { Reading, Unlisted }
 
 // Which ways the limits have been seen to move.
