@@ -84,6 +84,7 @@ pub fn LockedFolder.poll(edit self, edit app: App, now: Duration) {
   claim Feed.poll.calls.size <= 1
   claim Feed.poll called or app.warning.starts_with("Not arbitrating")
   claim is_same_place(app, old app)
+  claim LockedFolder.save_order called
   claim never panics except [prelude.Slice.sum]
 
   // A decision writes the order too, but doesn't note that in `in_limits`. So this comes first.
@@ -101,6 +102,19 @@ pub fn LockedFolder.poll(edit self, edit app: App, now: Duration) {
 
 // Writes the order to `limits`, if it's being kept and may not be there yet.
 pub fn LockedFolder.save_order(edit self, edit app: App) {
+  // The move stands, and is either in the file or warned of. A write that failed isn't forgotten.
+  spec is_due = old @order is some(kept) and kept.in_limits != (old app).rack.order()
+  claim app.rack.order() == (old app).rack.order()
+  claim not is_due
+    or (not app.order_warning.is_empty() and @order is some(kept) and kept.in_limits is none)
+    or (last io.Folder.save(_, _, sent, _, _) returned _
+      and sent == watt_lines.format_limits(app.rack).bytes)
+
+  // No limit changes, except to those of a new folder.
+  claim app.rack == (old app).rack or LockedFolder.reopen returned _
+  claim is_due
+    or (app == old app and io.Folder.save never called and LockedFolder.reopen never called)
+
   if @order is none or @order?.in_limits == app.rack.order() { return }
 
   app.order_warning = ""
@@ -118,6 +132,8 @@ pub fn LockedFolder.save_order(edit self, edit app: App) {
 
 // This writes to the very folder that it has checked, even if another takes its name meanwhile.
 fn save_if_locked(path: Path, rack: Rack) {
+  claim before io.Folder.save(_, _, _, _, _) { last HeldLock.covers returned true }
+
   folder = io.Folder.open_to_edit(path)
   if not (folder.stat() is some(found) and HeldLock.covers(found)) { fail io.error(path, :changed) }
   folder.save("limits", watt_lines.format_limits(rack))

@@ -121,6 +121,18 @@ pub fn Rack.restore_order(edit self, ranks: [Int?]) {
     if rank is none { @devices[at] == (old @devices)[at] }
   }
 
+  // The rest are in order of rank.
+  claim every a, first in ranks {
+    every b, second in ranks {
+      if first is some(higher) and second is some(lower) and higher < lower {
+        any at, device in @devices {
+          device == (old @devices)[a]
+            and any below in at + 1..ranks.size { @devices[below] == (old @devices)[b] }
+        }
+      }
+    }
+  }
+
   places = List.filled_by(ranks.size, at => at).filter(at => ranks[at] is not none)
   ranked = places.sorted_by(at => ranks[at] else panic("it has a rank"))
   before = copy @devices
