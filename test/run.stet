@@ -63,13 +63,17 @@ fn simulated_lab(program: system.Setting) {
   arbiter.quit()
 }
 
-// This has far more devices than any rack, and each draws its maximum of 400 W.
-fn large_live_rack(program: system.Setting) {
+// This has far more devices than any rack, each with a maximum of 400 W. It returns their names.
+fn save_large_rack() -> List<Text> {
   names = List.filled_by(10_000, at => "node{at + 1}")
   devices = names.map(name => "\{\"name\": \"{name}\", \"minimum\": 100, \"maximum\": 400}")
   policy = `"cap": 3000000, "step": 50, "margin": 100`
   io.save("large.json", "\{{policy}, \"devices\": [{devices.join(",")}]}")
-  readings = names.map(name => "{name} 400\n").join("")
+  names
+}
+
+fn large_live_rack(program: system.Setting) {
+  readings = save_large_rack().map(name => "{name} 400\n").join("")
   io.make_folders("live")
 
   var arbiter = start("{program} large.json --live live")
@@ -86,6 +90,25 @@ fn large_live_rack(program: system.Setting) {
   arbiter.quit()
   if not io.read_text("live/limits").ends_with("node9998 400\nnode10000 350\nnode9999 350\n") {
     panic("the limits weren't saved")
+  }
+}
+
+// The saved order is the reverse of the rack file's, and the rack is right at its cap.
+fn large_rebalanced_rack(program: system.Setting) {
+  busy = save_large_rack().reversed().map(name => "{name} 300\n").join("")
+  io.make_folders("kept")
+  io.save("kept/limits", busy)
+
+  var arbiter = start("{program} large.json --live kept --rebalance")
+  arbiter.wait_for("reordered")
+  io.save("kept/readings", busy)
+  arbiter.wait_for("making room for node10000")
+  arbiter.wait_for("throttled node1 from 300 to 250 W")
+  arbiter.press("node1{shift_up}", "9999 node1 ")
+  arbiter.quit()
+  if io.read_text("kept/limits")
+      != busy.replace("node2 300\nnode1 300\n", "node1 250\nnode2 300\n") {
+    panic("the order wasn't saved")
   }
 }
 
@@ -125,6 +148,7 @@ fn main() {
   program = settings.text("PROGRAM") else panic("PROGRAM isn't set")
   simulated_lab(program)
   large_live_rack(program)
+  large_rebalanced_rack(program)
   large_bad_reading(program)
   readings_as_named_pipe(program)
   limits_as_named_pipe(program)
