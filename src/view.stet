@@ -81,8 +81,15 @@ fn summary(app: App, title: Str) {
   (status, style) = rack_status(app)
   ui.row(gap: 2, () => {
     ui.label(title, style: Style { bold: true })
-    ui.spacer()
-    ui.label("step {policy.step} W, release margin {policy.margin} W", style: muted)
+    settings = "step {policy.step} W, release margin {policy.margin} W"
+
+    // This title is longer, and its end says whether the rack is reordered, so it gets room first.
+    if policy.rebalances {
+      ui.label(settings, style: muted, align: :right, width: :fill)
+    } else {
+      ui.spacer()
+      ui.label(settings, style: muted)
+    }
   })
 
   ui.row(gap: 2, () => {

@@ -464,3 +464,10 @@ test "a huge name doesn't make a huge warning" {
   expect app.rack.total() == 806 and app.warning.size < 20_000
   expect screen(edit app).contains("…")
 }
+
+test "on a narrow screen, the settings give way to the title" {
+  title = "Rack power (live, rebalancing, reordered)"
+  var app = making_room("gpu7"), session = ui.Session.new((each(50, 60, 70), 24))
+  frame = session.render((edit provider) => with ui.View = edit provider { show(edit app, title) })
+  expect frame.text().contains(title)
+}
