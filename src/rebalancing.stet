@@ -115,6 +115,7 @@ pub fn never_flaps_when_rebalancing(
 
   var rack = copy start
   for _ in 0..rounds {
+    // That holds at the start, where no limit has moved, and each decision keeps it so.
     invariant is_on_course(rack, start, habits, unlisted)
 
     before = copy rack
@@ -142,6 +143,7 @@ pub fn comes_to_rest(start: Rack, habits: [Habit], unlisted: TotalWatts) -> Rack
 
   var rack = copy start
   loop {
+    // That holds at the start, where no limit has moved, and each decision keeps it so.
     invariant is_on_course(rack, start, habits, unlisted)
     decreases watts_left(rack, start).sum()
 

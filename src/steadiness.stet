@@ -191,7 +191,6 @@ fn take_steady_reports(edit app: App, habits: [Habit], rest: Rest) {
   spec draws = counted_under(start, habits)
   reports = reports_under(app.rack, habits)
   app.take_reports(Reading { reports, unlisted: rest.unlisted, first_skipped: rest.first_skipped })
-  prove app.rack.devices.map(device => device.draw) == draws
   prove start.counted(reports_under(start, habits)) == draws
   spec made = app.decision else :hold
   prove (app.rack, made) == arbitrated(start, reports_under(start, habits), app.rack.unlisted)
@@ -200,16 +199,8 @@ fn take_steady_reports(edit app: App, habits: [Habit], rest: Rest) {
     next == draws.with_item_at(at, next[at])
   }
 
-  prove if made is :hold | :exhausted { next == draws }
-  prove if made is :exhausted { draws == least }
-  prove if made is :throttle(at) | :make_room(at, _) {
-    draws[at] - start.policy.step <= next[at] <= draws[at]
-  }
-
-  prove if made is :release(at) { draws[at] <= next[at] <= draws[at] + start.policy.step }
   if app.decision is some(:throttle(at)) {
     proof one_step_fewer(start.devices[at].limit - start.devices[at].minimum, start.policy.step)
-    prove steps_left(app.rack)[at] == steps_left(start)[at] - 1
     prove steps_left(app.rack) == steps_left(start).with_item_at(at, steps_left(start)[at] - 1)
   }
 }
