@@ -1,27 +1,30 @@
 # Notes
 
 ## Open questions
-None.
+- Should a device's step be allowed to exceed the release margin? The ticket doesn't say, but one release could then go over the cap and be taken back, against rules 4 and 5. So such a rack is refused at the start, as it is for the rack's own step. To use a bigger step, raise the margin.
 
 ## What must always hold
 1. No device is ever throttled below its minimum, or allowed more than its maximum.
 2. Over the cap, the lowest-priority device that still has power to give up is throttled. Nothing is throttled otherwise, except to make room with `--rebalance`.
-3. One decision changes one device, by one step at most, in whole watts.
+3. One decision changes one device, by no more than that device's step, in whole watts.
 4. Power is given back only when the headroom exceeds the release margin, and giving it back doesn't push a steady load over the cap, even with bad lines and servers that aren't in the rack.
 5. On a steady reading or a steady load, no device flaps between two levels, even with devices left out, bad lines and servers that aren't in the rack. With `--rebalance` and a steady order, each device's own limit only falls or only rises.
 6. The same readings, limits, priorities and options always give the same decision.
-7. Moving a device changes only its place in the order, and it's the selected device that moves.
+7. Moving a device changes only its place in the order, so it keeps its limit and its step, and it's the selected device that moves.
 8. A steady load ends up under the cap, unless the minimums don't allow it.
 9. A reading with a final newline and a draw for at least one of the rack's devices gets exactly one decision, whatever else it holds, by the same rules as any other. No reading gets more, or disturbs the operator's selection or search.
 10. Each decision starts from the limits that the collector was last sent, even if the disk fails.
 11. With `--rebalance`, on a steady load and order, where devices keep to their limits, the limits come to rest with no device waiting while one below it has power to give up.
 12. A move is never written to a folder that another arbiter holds.
+13. A rack file in which no device has a step gives the same decisions as it did before devices could have one.
 
 ## Other rules
 - The two files are the whole protocol, and a site connects them to its own hardware. The collector must rename a finished file, since one that's caught between two lines looks like a reading that leaves devices out.
 - A step comes off a device's limit, and not its draw. So a half-busy device gives up nothing until its limit has come down to its draw, and the rack stays over the cap for those decisions.
 - The limits in force are part of what a decision depends on. No clock or history is.
-- A margin of one step is allowed, though it's enough only if each reading follows the last decision.
+- A device moves by its own step, down and up, or by the rack's if it has none. Its own is from 1 W to the margin, whatever its range, or the program doesn't start, and names the device. A step of `null` is refused as a bad number.
+- The margin has to be at least the rack's step, even if no device uses that. A margin that equals the largest step is allowed, though it's enough only if each reading follows the last decision.
+- The table has a "Step" column if any device has a step of its own, even one that equals the rack's. The top line always gives the rack's step.
 - Without `--rebalance`, a change of priority moves no power. A promoted device stays throttled until there's headroom, which under a long rush may be never.
 - Unless both `--rebalance` and `--live` are given, a change of priority isn't saved. After a restart a promoted device is back in its old place, with no warning.
 - A device that draws no more than its minimum has nothing to give up, so it's passed over.
@@ -32,7 +35,7 @@ None.
 - A name is shown in full, and wraps if it has to. Typing a whole name always selects that device.
 - A search of only spaces matches nothing. A search is cut off 100 bytes past the length of the longest name.
 - After a search that matches nothing, the priority keys do nothing until it's corrected or cleared. A move or a new selection ends a search.
-- Devices start at their maximums, unless `limits` has a line for them. A saved limit outside a device's range moves to the nearer end. A `limits` that's a link or anything else but a plain file, is malformed, or names a device twice or one that isn't in the rack, stops the program from starting.
+- Devices start at their maximums, unless `limits` has a line for them. A saved limit outside a device's range moves to the nearer end, and none is rounded to a step. A `limits` that's a link or anything else but a plain file, is malformed, or names a device twice or one that isn't in the rack, stops the program from starting.
 - A `readings` file that's there at the start is of unknown age, and isn't used. Nor is an empty one.
 - After a reading that's refused whole, the limits hold, with a warning, as they do after 10 s with no new reading.
 - A line that's bad only now and then isn't a steady load, and can make a limit flap. With storage at 100 W of its 300, `storage N/A` throttles gpu7, the next `storage 100` releases it, and so on.
@@ -48,7 +51,7 @@ With `--rebalance`:
 - A device is waiting if it's throttled and reports at least 95% of its limit. One that's left out never waits, though it can give up power.
 - With a headroom from 0 to the margin, the lowest-priority device with power to give up is throttled if one above it is waiting. The status names the highest that's waiting.
 - No room is made if the headroom would exceed the margin once every device that's over its limit came down to it.
-- If no device below the highest throttled one has power to give up, a release needs a headroom of more than the margin plus one step.
+- If no device below the highest throttled one has power to give up, a release needs a headroom of more than the margin plus that throttled device's step.
 
 With `--rebalance` and `--live`:
 - The order of the lines in `limits` is the saved order, whichever run wrote them. At a start, a device with no line keeps its place number from the rack file, and the rest fill the other places in their saved order. A folder that's made anew leaves the order alone.
