@@ -12,6 +12,7 @@ const waiting_percent = 95
 
 pub type Policy {
   pub readonly cap: Watts,
+  // This is for the devices that have no step of their own.
   pub readonly step: Watts,
   pub readonly margin: Watts,
   // Whether power is taken from lower priorities for a device that's waiting.
@@ -36,6 +37,7 @@ pub type Device {
   pub readonly name: Text,
   pub readonly minimum: Watts,
   pub readonly maximum: Watts,
+  pub readonly own_step: Watts?,
   // What the device is allowed to draw.
   pub readonly limit: Watts,
   // What it last reported, which may be more than it's allowed.
@@ -45,9 +47,20 @@ pub type Device {
   claim @minimum <= @limit <= @maximum
 
 // Returns an unthrottled device, or none if its minimum is above its maximum.
-pub fn Device.new(name: Str, minimum: Watts, maximum: Watts) -> Device? {
+pub fn Device.new(name: Str, minimum: Watts, maximum: Watts, own_step: Watts? = none) -> Device? {
   if minimum > maximum { return none }
-  Device { name, minimum, maximum, limit: maximum }
+  Device { name, minimum, maximum, own_step, limit: maximum }
+}
+
+// How far one decision moves this device's limit, unless its range ends sooner.
+pub fn Device.step(self, policy: Policy) -> Watts { @own_step else policy.step }
+
+// The same for the claims, so that they don't take the code's word for it.
+pub spec fn step_of(device: Device, policy: Policy) -> Int {
+  match device.own_step {
+    some(step) => step
+    none => policy.step
+  }
 }
 
 // Lowering the limit of a device that draws no more than its minimum would save nothing.
@@ -66,6 +79,8 @@ pub type Rack {
   // What was last reported by servers that share the feed, but aren't among the devices.
   pub readonly unlisted: TotalWatts = 0,
 }
+  // What the policy claims of its step holds for every device's, and for the same reason.
+  claim every device in @devices { 1 <= step_of(device, @policy) <= @policy.margin }
 
 // A device is identified by its position in the order of priority.
 pub type Decision =
@@ -78,7 +93,11 @@ pub type Decision =
   // The rack is over its cap, and no device has anything left to give up.
   | exhausted
 
-pub fn Rack.new(policy: Policy, take devices: List<Device>) -> Rack { Rack { policy, devices } }
+pub fn Rack.new(policy: Policy, take devices: List<Device>) -> Rack {
+  require devices.all(device => 1 <= device.step(policy) <= policy.margin)
+
+  Rack { policy, devices }
+}
 
 // Each saved limit has been taken up, within its device's range, and nothing else has changed.
 pub spec fn Rack.has_resumed(self, limits: [Watts?], before: Rack) -> Bool {
@@ -169,7 +188,8 @@ pub spec fn total_within_limits(devices: [Device], draws: [Watts]) -> Int {
   range_list(0, devices.size).sum(at => min(draws[at], devices[at].limit))
 }
 
-spec fn limit_after(device: Device, position: Int, decision: Decision, step: Int) -> Int {
+spec fn limit_after(device: Device, position: Int, decision: Decision, policy: Policy) -> Int {
+  step = step_of(device, policy)
   match decision {
     :throttle(at) | :make_room(at, _) if at == position =>
       device.limit - min(step, device.limit - device.minimum)
@@ -179,7 +199,14 @@ spec fn limit_after(device: Device, position: Int, decision: Decision, step: Int
 }
 
 pub spec fn is_same_device(a: Device, b: Device) -> Bool {
-  a.name == b.name and a.minimum == b.minimum and a.maximum == b.maximum
+  a.name == b.name
+    and a.minimum == b.minimum
+    and a.maximum == b.maximum
+    and a.own_step == b.own_step
+}
+
+spec fn keeps_a_step(device: Device, policy: Policy, spare: Int) -> Bool {
+  policy.rebalances and spare <= policy.margin + step_of(device, policy)
 }
 
 // Returns a reading that leaves no device out.
@@ -241,20 +268,23 @@ pub fn Rack.arbitrate(edit self, reports: [Watts?], unlisted: TotalWatts = 0) ->
       and every higher in 0..at { before[higher].limit == before[higher].maximum }
   }
 
-  // When rebalancing, a device with nothing to give up below it needs one more step of headroom.
-  spec keeps_a_step =
-    (old @policy).rebalances and spare <= (old @policy).margin + (old @policy).step
-  claim if result is :release(at) and keeps_a_step { can_give_up_below(before, draws, at) }
+  // When rebalancing, a device with nothing to give up below it needs its step in headroom too.
+  claim if result is :release(at) and keeps_a_step(before[at], @policy, spare) {
+    can_give_up_below(before, draws, at)
+  }
+
   claim if result is :hold and spare > @policy.margin {
-    every at, device in before {
-      device.limit == device.maximum or (keeps_a_step and not can_give_up_below(before, draws, at))
+    match before.find_where(device => device.limit < device.maximum) {
+      some(highest) => keeps_a_step(before[highest], @policy, spare)
+        and not can_give_up_below(before, draws, highest)
+      none => true
     }
   }
 
-  // The chosen device moves by one step, or by what's left of its range, and no other moves.
+  // The chosen device moves by its step, or by what's left of its range, and no other moves.
   claim @policy == old @policy and @devices.size == before.size
   claim every at in 0..before.size {
-    @devices[at].limit == limit_after(before[at], at, result, @policy.step)
+    @devices[at].limit == limit_after(before[at], at, result, @policy)
       and @devices[at].draw == draws[at]
       and is_same_device(@devices[at], before[at])
   }
@@ -308,27 +338,26 @@ fn Rack.decide_on_room(self, reports: [Watts?], headroom: i128) -> Decision {
   :hold
 }
 
-// Making room can leave up to a step more than the margin. That mustn't go straight back to the
-// device that gave it up, which has none below it with anything to give.
+// Making room can leave more than the margin, by up to the step of the device that gave it up. That
+// mustn't go straight back to the same device, which has none below it with anything to give.
 fn Rack.release_margin(self, at: Size) -> Int {
   if not @policy.rebalances or (@lowest_with_room() is some(lowest) and lowest > at) {
     return @policy.margin
   }
 
-  @policy.margin + @policy.step
+  @policy.margin + @devices[at].step(@policy)
 }
 
 fn Rack.apply(edit self, decision: Decision) {
-  step = @policy.step
   match decision {
-    :throttle(at) | :make_room(at, _) => @devices[at].step_down(step)
-    :release(at) => @devices[at].step_up(step)
+    :throttle(at) | :make_room(at, _) => @devices[at].step_down(@policy)
+    :release(at) => @devices[at].step_up(@policy)
     :hold | :exhausted => {}
   }
 }
 
-fn Device.step_down(edit self, step: Watts) { @limit = max(@limit - step, @minimum) }
-fn Device.step_up(edit self, step: Watts) { @limit = min(@limit + step, @maximum) }
+fn Device.step_down(edit self, policy: Policy) { @limit = max(@limit - @step(policy), @minimum) }
+fn Device.step_up(edit self, policy: Policy) { @limit = min(@limit + @step(policy), @maximum) }
 
 // Makes the device at `upper` and the one below it trade priorities.
 pub fn Rack.swap_with_next(edit self, upper: Size) {

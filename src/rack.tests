@@ -1,4 +1,4 @@
-import ./samples { limits, names, rack_of }
+import ./samples { limits, names, rack_of, rack_with_steps }
 
 test "over the cap, the lowest priority gives up one step, however far over it is" {
   var rack = rack_of(["a", "b", "c"], cap: 500)
@@ -128,6 +128,44 @@ test "a release needs one more step of headroom, unless a lower device has somet
   expect rack.arbitrate([400, 300, 100], 50) == :hold
   expect rack.arbitrate([400, 300, 100], 49) == :release(1)
   expect rack.arbitrate([400, 300, 101], 98) == :release(1)
+}
+
+test "a device moves down and up by its own step, and one with none by the rack's" {
+  var rack = rack_with_steps([("a", none), ("b", 80)], cap: 300)
+  for expected in [[400, 320], [400, 240], [400, 160], [400, 100], [350, 100]] {
+    _ = rack.arbitrate([400, 400])
+    expect limits(rack) == expected
+  }
+
+  for expected in [[400, 100], [400, 180], [400, 260], [400, 340], [400, 400]] {
+    _ = rack.arbitrate([0, 0])
+    expect limits(rack) == expected
+  }
+}
+
+test "a step stays with its device through a move or a saved order" {
+  var rack = rack_with_steps([("a", 20), ("b", 80)], cap: 300)
+  if each(false, true) { rack.swap_with_next(0) } else { rack.restore_order([1, 0]) }
+  expect rack.arbitrate([400, 400]) == :throttle(1)
+  expect names(rack) == ["b", "a"] and limits(rack) == [400, 380]
+}
+
+test "the extra headroom for a release is the step of the device that would get it" {
+  step: Watts = each(20, 80)
+  var rack = rack_with_steps([("a", 100), ("b", step), ("c", 10)], rebalances: true)
+  rack.resume([400, 300, 100])
+  expect rack.arbitrate([400, 300, 100], 100 - step) == :hold
+  expect rack.arbitrate([400, 300, 100], 99 - step) == :release(1)
+  expect limits(rack) == [400, 300 + step, 100]
+}
+
+// With the rack's step as the extra headroom, b would get its 80 W back in the third decision.
+test "a big step that was given up for a small one doesn't come straight back" {
+  var rack = rack_with_steps([("a", 20), ("b", 80)], cap: 880, rebalances: true)
+  rack.resume([380, 400])
+  expect rack.arbitrate([380, 400]) == :make_room(1, "a")
+  expect rack.arbitrate([380, 320]) == :release(0)
+  expect rack.arbitrate([400, 320]) == :hold and rack.headroom() == 160
 }
 
 expect Policy.new(1000, 0, 10) fails :no_step

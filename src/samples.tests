@@ -3,8 +3,19 @@ import ./rack { Device, Policy, Rack, Watts }
 
 // Returns a rack with steps of 50 W and a margin of 100 W, whose devices go from 100 W to 400 W.
 pub fn rack_of(names: [Str], cap: Watts = 1000, rebalances: Bool = false) -> Rack {
+  rack_with_steps(names.map(name => (name, none)), cap, rebalances)
+}
+
+// Returns a rack like that, whose devices may have steps of their own.
+pub fn rack_with_steps(
+  steps: [(Str, Watts?)],
+  cap: Watts = 1000,
+  rebalances: Bool = false,
+) -> Rack {
   policy = Policy.new(cap, 50, 100, rebalances) catch _ { panic("the policy is valid") }
-  Rack.new(policy, names.map(name => Device.new(name, 100, 400) else panic("the range is valid")))
+  Rack.new(policy, steps.map(((name, step)) => {
+    Device.new(name, 100, 400, step) else panic("the range is valid")
+  }))
 }
 
 pub fn limits(rack: Rack) -> List<Int> { rack.devices.map(device => Int(device.limit)) }

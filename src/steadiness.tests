@@ -1,12 +1,21 @@
 import ./rack { Decision, Device, Policy }
 
 type Small = Int where 0 <= it <= 40
-data Load { minimum: Small, range: Small, demand: Small, later_demand: Small }
+
+// Here and for a rack, a step is one watt more than the number that's drawn.
+data Load { minimum: Small, range: Small, step: Small?, demand: Small, later_demand: Small }
 
 fn devices_for(loads: [Load]) -> List<Device> {
   loads.map(load => {
-    Device.new("device", load.minimum, load.minimum + load.range) else panic("the range is valid")
+    step = load.step.map(step => Watts(step + 1))
+    Device.new("device", load.minimum, load.minimum + load.range, step)
+      else panic("the range is valid")
   })
+}
+
+// This is the least margin that's allowed.
+fn largest_step(loads: [Load], step: Small) -> Int {
+  max(step, loads.filter_map(load => load.step).max() else 0) + 1
 }
 
 // Decides until there's nothing more to do, and returns the last decision. Each decision before
@@ -27,7 +36,8 @@ test "a steady load ends up under the cap, unless the minimums don't allow it" (
   extra_margin: Small,
   unlisted: Small,
 ) {
-  var rack = Rack.new(Policy.new(cap, step + 1, step + 1 + extra_margin), devices_for(loads))
+  margin = largest_step(loads, step) + extra_margin
+  var rack = Rack.new(Policy.new(cap, step + 1, margin), devices_for(loads))
   first: List<Watts> = loads.map(load => load.demand)
   later: List<Watts> = loads.map(load => load.later_demand)
   for demands in [first, later] {
@@ -50,7 +60,8 @@ test "late readings don't cause flapping, if the margin has a step more for each
   step: Small,
   lag: Lag,
 ) {
-  var rack = Rack.new(Policy.new(cap, step + 1, (step + 1) * (lag + 1)), devices_for(loads))
+  margin = largest_step(loads, step) * (lag + 1)
+  var rack = Rack.new(Policy.new(cap, step + 1, margin), devices_for(loads))
   first: List<Watts> = loads.map(load => load.demand)
   later: List<Watts> = loads.map(load => load.later_demand)
   _ = settle(edit rack, first)
@@ -72,7 +83,7 @@ test "reordering a steady rack doesn't make it flap, or keep it over its cap" (
   step: Small,
   swaps: List<u8>,
 ) {
-  var rack = Rack.new(Policy.new(cap, step + 1, step + 1), devices_for(loads))
+  var rack = Rack.new(Policy.new(cap, step + 1, largest_step(loads, step)), devices_for(loads))
   _ = settle(edit rack, loads.map(load => load.demand))
   var demands: List<Watts> = loads.map(load => load.later_demand), moves = Moves {}
   for swap in swaps {
@@ -117,11 +128,12 @@ test "when rebalancing, each limit moves one way, and none is left waiting above
     if start.is_left_out { :silent } else { :wants(start.load.demand + start.load.later_demand) }
   })
 
+  margin = largest_step(starts.map(start => start.load), step) * (lag + 1)
   cap = max(
-    counted_under(rebalancing_rack(starts, Policy.new(0, 1, 1)), habits).sum() + spare - 10,
+    counted_under(rebalancing_rack(starts, Policy.new(0, 1, margin)), habits).sum() + spare - 10,
     0,
   )
-  policy = Policy.new(cap, step + 1, (step + 1) * (lag + 1), rebalances: true)
+  policy = Policy.new(cap, step + 1, margin, rebalances: true)
   var rack = rebalancing_rack(starts, policy)
   expect never_flaps_when_rebalancing(rack, habits, 0, 10)
 
