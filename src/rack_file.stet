@@ -4,7 +4,10 @@ import unicode
 import ./rack { Device, Policy, PolicyError, Rack, Watts }
 
 data RackFile is Json { cap: Watts, step: Watts, margin: Watts, devices: List<DeviceEntry> }
-data DeviceEntry is Json { name: Text, minimum: Watts, maximum: Watts }
+data DeviceEntry { name: Text, minimum: Watts, maximum: Watts, step: Watts? }
+
+// A step may be left out, but null is as bad there as for any other number.
+DeviceEntry is Json { null_is_none = false }
 
 pub type Problem =
   | malformed(json.Error)
@@ -13,6 +16,8 @@ pub type Problem =
   | bad_name(Text)
   | repeated_name(Text)
   | minimum_above_maximum(Text)
+  | no_step(Text)
+  | step_above_margin(Text)
 
 pub Problem is Shown {
   fn text(self) -> LogLine {
@@ -23,6 +28,9 @@ pub Problem is Shown {
       :bad_name(name) => "the name {name} is empty, has a space at one end or can't be printed"
       :repeated_name(name) => "two devices are named {name}"
       :minimum_above_maximum(name) => "the minimum of {name} is above its maximum"
+      :no_step(name) => "the step of {name} has to be at least 1 W"
+      :step_above_margin(name) =>
+        "the release margin has to be at least the step of {name}, or it would flap"
     }
   }
 }
@@ -42,8 +50,8 @@ spec fn RackFile.describes(self, rack: Rack) -> Bool {
 }
 
 spec fn DeviceEntry.describes(self, device: Device) -> Bool {
-  (device.name, device.minimum, device.maximum, device.limit)
-    == (@name, @minimum, @maximum, @maximum)
+  (device.name, device.minimum, device.maximum, device.own_step, device.limit)
+    == (@name, @minimum, @maximum, @step, @maximum)
 }
 
 // The devices are listed in order of priority, with the highest first. They start unthrottled.
@@ -76,8 +84,10 @@ pub fn parse(contents: [u8], rebalances: Bool = false) -> Rack {
     if not is_valid_name(entry.name) { fail Problem.bad_name(entry.name) }
     if names.has(entry.name) { fail Problem.repeated_name(entry.name) }
     names.add(entry.name)
-    device = Device.new(entry.name, entry.minimum, entry.maximum)
+    device = Device.new(entry.name, entry.minimum, entry.maximum, entry.step)
       else fail Problem.minimum_above_maximum(entry.name)
+    if device.step(policy) == 0 { fail Problem.no_step(entry.name) }
+    if device.step(policy) > policy.margin { fail Problem.step_above_margin(entry.name) }
     devices.push(device)
   }
 

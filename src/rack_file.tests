@@ -32,6 +32,32 @@ test "watts are whole, and in range" {
   expect complaint("900", each("0", "1000000000")) == "accepted"
 }
 
+test "a device may have a step of its own" {
+  rack = parse(valid.replace("700", `700, "step": 40`))
+  expect rack.devices.map(device => device.own_step) == [none, 40]
+  expect rack.devices.map(device => device.step(rack.policy)) == [25, 40]
+}
+
+fn step_complaint(step: Str) -> Text { complaint("700", `700, "step": ` + step) }
+
+test "a device's step is from 1 W to the margin" {
+  expect step_complaint("0") == `the step of "gpu 7" has to be at least 1 W`
+  expect step_complaint(each("1", "60")) == "accepted"
+  expect step_complaint("61")
+    == `the release margin has to be at least the step of "gpu 7", or it would flap`
+}
+
+test "a device's step that isn't whole watts is refused as its maximum would be" {
+  bad = each("12.5", "-5", `"40"`, "1000000001", "null", "true", "[40]")
+  expect step_complaint(bad).contains("devices[1].step")
+  expect step_complaint(bad) == complaint("700", bad).replace("maximum", "step")
+}
+
+test "the rack's step is required, even if every device has its own" {
+  own_steps = valid.replace(`"step": 25,`, "").replace(`"minimum"`, `"step": 25, "minimum"`)
+  expect parse(own_steps) fails :malformed(json.Error { path: "step", .. })
+}
+
 test "a misspelled field is refused" { expect complaint("margin", "margn").contains("marg") }
 
 test "an unknown or repeated field is refused, even if all that's needed is there" {

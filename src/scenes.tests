@@ -567,3 +567,118 @@ test "Ctrl-Q saves a move in a folder that has been made anew, with the limits t
     expect saved() == "gpu7 500\nstorage 200\n"
   })
 }
+
+// Gives a device in a rack file a step of its own.
+fn with_step(rack: Str, name: Str, step: Str) -> Text {
+  rack.replace("\"{name}\",", "\"{name}\", \"step\": {step},")
+}
+
+fn on_rack(rack: Str, scene: fn(), saved_limits: Str? = none) {
+  files = [("rack.json", rack.bytes), ("live/readings", "".bytes)]
+  scenarios.run(main.main, autostart: false, files: files, () => {
+    if saved_limits is some(limits) { write_file("live/limits", limits) }
+    scene()
+  })
+}
+
+test "a device is throttled by its own step" {
+  on_rack(with_step(readme_rack, "gpu7", "80"), () => {
+    arbiter = start_live()
+    for gpu7 in [620, 540] {
+      send_busy()
+      expect saved() == "storage 300\ngpu7 {gpu7}\n"
+    }
+
+    expect shows(arbiter, "throttled gpu7 from 620 to 540 W")
+    for _ in 0..3 {
+      send_busy()
+      expect saved() == "storage 300\ngpu7 540\n" and shows(arbiter, "840 of 900 W")
+    }
+  })
+}
+
+test "a saved limit isn't rounded to a step, and the last step up is a short one" {
+  rack = with_step(readme_rack, "gpu7", "80")
+  on_rack(rack, saved_limits: "storage 300\ngpu7 575\n", scene: () => {
+    _ = start_live()
+    for gpu7 in [655, 700, 700] {
+      send("storage 100\ngpu7 400\n")
+      expect saved() == "storage 300\ngpu7 {gpu7}\n"
+    }
+  })
+}
+
+test "after a short last step down, the next device moves by the rack's step" {
+  rack = with_step(readme_rack, "gpu7", "80")
+  on_rack(rack, saved_limits: "storage 300\ngpu7 200\n", scene: () => {
+    _ = start_live()
+    for storage in [300, 250, 200] {
+      send("storage 300\ngpu7 200\ngpu9 500\n")
+      expect saved() == "storage {storage}\ngpu7 150\n"
+    }
+  })
+}
+
+test "each step stays with its device when one is raised" {
+  on_rack(with_step(with_step(readme_rack, "storage", "20"), "gpu7", "80"), () => {
+    arbiter = start_live()
+    raise_gpu7(arbiter)
+    for storage in [280, 260, 240, 220, 200] {
+      send_busy()
+      expect saved() == "gpu7 700\nstorage {storage}\n"
+    }
+
+    for _ in 0..3 {
+      send_busy()
+      expect saved() == "gpu7 700\nstorage 200\n" and shows(arbiter, "900 of 900 W")
+    }
+  })
+}
+
+test "room is made by the step of the device that gives it up, after a saved order" {
+  on_rack(with_step(readme_rack, "storage", "20"), saved_limits: promoted, scene: () => {
+    arbiter = start_live("--rebalance")
+    for storage in [280, 260, 240, 220, 200, 180] {
+      send_busy()
+      expect saved() == "gpu7 600\nstorage {storage}\n" and shows(arbiter, "making room for gpu7")
+    }
+
+    send_busy()
+    expect saved() == "gpu7 650\nstorage 180\n"
+  })
+}
+
+test "a bad step stops the start, before any limits are written" {
+  (step, message) = each(
+    ("0", "the step of gpu7"),
+    ("101", "the step of gpu7"),
+    ("12.5", "devices[1].step"),
+    ("-5", "devices[1].step"),
+    (`"80"`, "devices[1].step"),
+  )
+
+  on_rack(with_step(readme_rack, "gpu7", step), () => {
+    arbiter = start_command("rack.json --live live", has_terminal: true)
+    expect arbiter.wait_for_exit(1s) == 1 and arbiter.terminal_output().contains(message)
+    expect read_file("live/limits") is none
+  })
+}
+
+test "with no steps of their own, devices move by the rack's" {
+  on_rack(readme_rack, () => {
+    _ = start_live()
+    for gpu7 in [650, 600] {
+      send_busy()
+      expect saved() == "storage 300\ngpu7 {gpu7}\n"
+    }
+  })
+}
+
+test "with big steps for its GPUs, the example lab comes to rest sooner" {
+  var rack: Text = lab_rack.utf8_lossy()
+  for number in 1..=8 { rack = with_step(rack, "gpu{number}", "100") }
+  on_rack(rack, () => {
+    arbiter = start_live()
+    expect count_busy_moves() == 22 and shows(arbiter, "4380 of 4400 W")
+  })
+}
