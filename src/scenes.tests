@@ -581,6 +581,14 @@ fn on_rack(rack: Str, scene: fn(), saved_limits: Str? = none) {
   })
 }
 
+// Returns what's under the heading "Step", in a table of two devices.
+fn step_column(arbiter: HostProcess) -> List<Text> {
+  rows = screen(arbiter).lines().map(row => row.words().map(word => "{word}"))
+  heading = rows.find_where(row => row.has("Step")) else panic("there's a Step column")
+  column = rows[heading].find("Step") else panic("it's in that row")
+  rows[heading + 1..heading + 3].map(row => row[column])
+}
+
 test "a device is throttled by its own step" {
   on_rack(with_step(readme_rack, "gpu7", "80"), () => {
     arbiter = start_live()
@@ -590,6 +598,7 @@ test "a device is throttled by its own step" {
     }
 
     expect shows(arbiter, "throttled gpu7 from 620 to 540 W")
+    expect step_column(arbiter) == ["50", "80"]
     for _ in 0..3 {
       send_busy()
       expect saved() == "storage 300\ngpu7 540\n" and shows(arbiter, "840 of 900 W")
@@ -623,6 +632,7 @@ test "each step stays with its device when one is raised" {
   on_rack(with_step(with_step(readme_rack, "storage", "20"), "gpu7", "80"), () => {
     arbiter = start_live()
     raise_gpu7(arbiter)
+    expect step_column(arbiter) == ["80", "20"]
     for storage in [280, 260, 240, 220, 200] {
       send_busy()
       expect saved() == "gpu7 700\nstorage {storage}\n"
@@ -664,9 +674,10 @@ test "a bad step stops the start, before any limits are written" {
   })
 }
 
-test "with no steps of their own, devices move by the rack's" {
+test "with no steps of their own, devices move by the rack's, and there's no Step column" {
   on_rack(readme_rack, () => {
-    _ = start_live()
+    arbiter = start_live()
+    expect not shows(arbiter, "Step")
     for gpu7 in [650, 600] {
       send_busy()
       expect saved() == "storage 300\ngpu7 {gpu7}\n"

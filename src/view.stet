@@ -19,6 +19,9 @@ const rows_for_changes = 20
 const columns_beside_name = 50
 const least_columns_for_name = 16
 
+// What the Step column takes from that rest, when it's shown.
+const columns_for_step = 5
+
 // Only the end of a longer search is shown, to leave room for what it found.
 const columns_for_search = 32
 
@@ -29,6 +32,7 @@ table Column | title: Str | width: ui.Length | align: ui.Align {
   limit      | "Limit"    | :fit             | :right
   minimum    | "  Min"    | :fit             | :right
   maximum    | "  Max"    | :fit             | :right
+  step       | "Step"     | :fit             | :right
   state      | "State"    | :fixed(10)       | :left
   meter      | ""         | :fill            | :left
 }
@@ -121,16 +125,20 @@ fn rack_status(app: App) -> (Text, Style) {
 }
 
 fn device_table(edit app: App, screen_width: Size) {
+  has_steps = app.rack.devices.any(device => device.own_step is not none)
+  shown = Column.all.filter(column => has_steps or column is not :step)
+
   // A longer name wraps. If it were cut short, it might look the same as another.
   name_width = max(screen_width - columns_beside_name, least_columns_for_name)
-  columns = Column.all.map(column => {
+    - if has_steps { columns_for_step } else { 0 }
+  columns = shown.map(column => {
     width = if column is :device { ui.Length.at_most(name_width) } else { column.width }
     ui.TableColumn { title: column.title, width, align: column.align }
   })
 
   count = app.rack.devices.size
   selected = ui.table_list("devices", columns, count, app.selected, (row, column) => {
-    cell(app, row, Column.all[column])
+    cell(app, row, shown[column])
   })
 
   if selected != app.selected { app.select(selected) }
@@ -146,6 +154,7 @@ fn cell(app: App, row: Size, column: Column) {
     :limit => ui.label("{device.limit}", style: style, align: :right)
     :minimum => ui.label("{device.minimum}", align: :right)
     :maximum => ui.label("{device.maximum}", align: :right)
+    :step => ui.label("{device.step(app.rack.policy)}", align: :right)
     :state => ui.label(state, style: style)
     :meter => ui.canvas(height: :fixed(1), (edit frame) => draw_meter(edit frame, device, style))
   }

@@ -1,5 +1,5 @@
 // A Session runs the view with no terminal.
-import ./samples { limits, names, rack_of }
+import ./samples { limits, names, rack_of, rack_with_steps }
 import ./watt_lines
 
 const up = "\x1b[A"
@@ -31,6 +31,16 @@ test "no draw is shown before the first reading" {
   expect shown.contains("1 storage ? 400 100 400")
   expect shown.contains("step 50 W, release margin 100 W")
   expect shown.contains("# Device Draw Limit Min Max State")
+}
+
+test "a Step column has each device's step, if any has its own, even one that's the rack's" {
+  step: rack.Watts = each(50, 80)
+  var app = App.new(rack_with_steps([("storage", none), ("gpu7", step)]))
+  shown = screen(edit app)
+  expect shown.contains("# Device Draw Limit Min Max Step State")
+  expect shown.contains("1 storage ? 400 100 400 50 ")
+  expect shown.contains("2 gpu7 ? 400 100 400 {step} ")
+  expect shown.contains("step 50 W, release margin 100 W")
 }
 
 test "the screen follows the rack over its cap and back" {
@@ -366,6 +376,19 @@ test "two devices never look the same, wherever their names differ" (
 
   // The names don't get their room at the cost of the numbers.
   expect shown.count(" ? 400 100 400") == 2
+}
+
+test "a long name wraps to leave room for the Step column" {
+  name = "{"n".repeat(each(10, 30, 60))}7"
+  var app = App.new(rack_with_steps([(name, 100)], cap: 0))
+  for _ in 0..3 { app.take_reading([400]) }
+  size = (each(60, 66, 80, 100), 19)
+  shown = screen(edit app, size: size)
+  expect shown.contains(" 400 100 100 400 100 at minimum ■")
+  expect shown.words()
+    .filter(word => word.chars.all(char => char is 'n' | '7'))
+    .join("")
+    .contains(name)
 }
 
 test "a log that's pasted by mistake is just a search that matches nothing" {
