@@ -6,15 +6,18 @@ spec fn spare_under(rack: Rack, habits: [Habit], unlisted: TotalWatts) -> Int {
   rack.policy.cap - counted_under(rack, habits).sum() - unlisted
 }
 
-// This is why no limit can turn back toward where it was at the start. One that has fallen would
-// need more headroom than there'll ever be, and one that has risen has no device to make room for.
+// This is why no limit can turn back toward where it was at the start. The highest that has
+// fallen would need more headroom than there'll ever be, and any below it come after it for power.
+// One that has risen has no device to make room for.
 spec fn is_on_course(rack: Rack, start: Rack, habits: [Habit], unlisted: TotalWatts) -> Bool {
   rack.policy.rebalances
     and rack.devices.size == start.devices.size == habits.size
     and every at, device in rack.devices {
       if device.limit < start.devices[at].limit {
-        spare_under(rack, habits, unlisted) <= rack.policy.margin + rack.policy.step
-          and not can_give_up_below(rack.devices, counted_under(rack, habits), at)
+        not can_give_up_below(rack.devices, counted_under(rack, habits), at)
+          and (spare_under(rack, habits, unlisted)
+              <= rack.policy.margin + step_of(device, rack.policy)
+            or any higher in 0..at { rack.devices[higher].limit < start.devices[higher].limit })
       }
     }
     and every at, device in rack.devices {
@@ -79,10 +82,27 @@ fn rebalance(edit rack: Rack, start: Rack, habits: [Habit], unlisted: TotalWatts
   claim if result is :hold | :exhausted and keep_to_limits(habits) { is_fair(rack, habits) }
 
   spec draws = counted_under(before, habits)
-  spec step = before.policy.step
   reports = reports_under(rack, habits)
   prove before.counted(reports) == draws
   made = rack.arbitrate(reports, unlisted)
+  spec step = step_taken(before, made)
+
+  // A release goes to the highest throttled device, so it never goes to one that has fallen.
+  prove if made is :release(at) {
+    every higher in 0..at { before.devices[higher].limit >= start.devices[higher].limit }
+  }
+
+  prove if made is :release(at) { before.devices[at].limit >= start.devices[at].limit }
+
+  // The device that falls is the highest that has, since none below that can give anything up.
+  prove if made is :throttle(at) | :make_room(at, _) {
+    every higher in 0..at { before.devices[higher].limit >= start.devices[higher].limit }
+  }
+
+  prove if made is :throttle(at) | :make_room(at, _) {
+    rack.devices[at].limit < before.devices[at].limit <= start.devices[at].limit
+  }
+
   prove if keep_to_limits(habits) { total_within_limits(before.devices, draws) == draws.sum() }
   spec next = counted_under(rack, habits)
   prove if made is :throttle(at) | :make_room(at, _) | :release(at) {

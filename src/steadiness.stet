@@ -5,7 +5,8 @@ part rebalancing
 
 import ./app { App, arbitrated }
 import ./rack {
-  Decision, Rack, TotalWatts, Watts, all_reported, can_give_up_below, waits, total_within_limits,
+  Decision, Rack, TotalWatts, Watts, all_reported, can_give_up_below, step_of, waits,
+  total_within_limits,
 }
 import ./watt_lines { Reading, Unlisted }
 
@@ -77,7 +78,10 @@ pub fn never_flaps_on_steady_load(
   var moves = Moves {}, draws = draws_under(rack, demands)
   for _ in 0..rounds {
     invariant every at in 0..demands.size { draws[at] == min(demands[at], rack.devices[at].limit) }
-    invariant if moves.has_fallen { rack.policy.cap - draws.sum() - unlisted < rack.policy.step }
+    invariant if moves.has_fallen {
+      rack.policy.cap - draws.sum() - unlisted < rack.policy.margin
+    }
+
     invariant if moves.has_risen { draws.sum() + unlisted <= rack.policy.cap }
 
     before = copy rack
@@ -139,14 +143,22 @@ fn counted_at_minimums(rack: Rack, habits: [Habit]) -> List<Watts> {
   List.filled_by(habits.size, at => habits[at].counted(rack.devices[at].minimum))
 }
 
-// For each device, how many steps it would take to reach its minimum.
+// For each device, how many of its steps it would take to reach its minimum.
 spec fn steps_left(rack: Rack) -> [Int] {
-  rack.devices.map(device => (device.limit - device.minimum).ceil_div(rack.policy.step))
+  rack.devices.map(device => (device.limit - device.minimum).ceil_div(step_of(device, rack.policy)))
 }
 
 proof fn one_step_fewer(room: Int, step: Int) {
   require room >= 1, step >= 1
   claim max(room - step, 0).ceil_div(step) == room.ceil_div(step) - 1
+}
+
+// The step of the device that a decision moves, or 0 if it moves none.
+spec fn step_taken(rack: Rack, decision: Decision) -> Int {
+  match decision {
+    :throttle(at) | :make_room(at, _) | :release(at) => step_of(rack.devices[at], rack.policy)
+    :hold | :exhausted => 0
+  }
 }
 
 // What else is in each live reading.
@@ -174,14 +186,16 @@ fn take_steady_reports(edit app: App, habits: [Habit], rest: Rest) {
       and (spare > start.policy.margin or app.rack.devices[at].limit <= start.devices[at].limit)
   }
 
-  // The headroom of the next reading is within a step of this one's.
-  claim if spare < 0 {
-    spare <= cap - counted_under(app.rack, habits).sum() <= spare + start.policy.step
-  } else {
-    0
-      <= cap - counted_under(app.rack, habits).sum()
-      <= spare + if start.policy.rebalances { start.policy.step } else { 0 }
-  }
+  // The headroom of the next reading is within the moved device's step of this one's.
+  claim app.decision is some(made) and step_taken(start, made) <= start.policy.margin
+  claim app.decision is some(made)
+    and if spare < 0 {
+      spare <= cap - counted_under(app.rack, habits).sum() <= spare + step_taken(start, made)
+    } else {
+      0
+        <= cap - counted_under(app.rack, habits).sum()
+        <= spare + if start.policy.rebalances { step_taken(start, made) } else { 0 }
+    }
 
   // Over the cap, a step is used up, unless it would do no good.
   claim if spare < 0 and counted_under(start, habits) != least {
@@ -199,8 +213,14 @@ fn take_steady_reports(edit app: App, habits: [Habit], rest: Rest) {
     next == draws.with_item_at(at, next[at])
   }
 
+  spec step = step_taken(start, made)
+  prove if made is :hold | :exhausted { next == draws }
+  prove if made is :throttle(at) | :make_room(at, _) { draws[at] - step <= next[at] <= draws[at] }
+  prove if made is :release(at) { draws[at] <= next[at] <= draws[at] + step }
+
   if app.decision is some(:throttle(at)) {
-    proof one_step_fewer(start.devices[at].limit - start.devices[at].minimum, start.policy.step)
+    spec device = start.devices[at]
+    proof one_step_fewer(device.limit - device.minimum, step_of(device, start.policy))
     prove steps_left(app.rack) == steps_left(start).with_item_at(at, steps_left(start)[at] - 1)
   }
 }
@@ -221,7 +241,7 @@ pub fn never_flaps_on_steady_reports(
   cap = policy.cap - rest.unlisted.sum(server => Int(server.watts))
   var moves = Moves {}
   for _ in 0..rounds {
-    invariant if moves.has_fallen { cap - counted_under(app.rack, habits).sum() < policy.step }
+    invariant if moves.has_fallen { cap - counted_under(app.rack, habits).sum() < policy.margin }
 
     invariant if moves.has_risen { counted_under(app.rack, habits).sum() <= cap }
 
