@@ -64,9 +64,14 @@ fn simulated_lab(program: system.Setting) {
 }
 
 // This has far more devices than any rack, each with a maximum of 400 W. It returns their names.
-fn save_large_rack() -> List<Text> {
+// `last_fields` is added to the last device.
+fn save_large_rack(last_fields: Str = "") -> List<Text> {
   names = List.filled_by(10_000, at => "node{at + 1}")
-  devices = names.map(name => "\{\"name\": \"{name}\", \"minimum\": 100, \"maximum\": 400}")
+  devices = names.map(name => {
+    more = if name == names.last() { last_fields } else { "" }
+    "\{\"name\": \"{name}\", \"minimum\": 100, \"maximum\": 400{more}}"
+  })
+
   policy = `"cap": 3000000, "step": 50, "margin": 100`
   io.save("large.json", "\{{policy}, \"devices\": [{devices.join(",")}]}")
   names
@@ -112,6 +117,21 @@ fn large_rebalanced_rack(program: system.Setting) {
   }
 }
 
+// The only device with a step of its own is far out of sight.
+fn large_rack_with_a_step(program: system.Setting) {
+  readings = save_large_rack(`, "step": 80`).map(name => "{name} 400\n").join("")
+  io.make_folders("stepped")
+
+  var arbiter = start("{program} large.json --live stepped")
+  arbiter.wait_for("Max Step State")
+  io.save("stepped/readings", readings)
+  arbiter.wait_for("throttled node10000 from 400 to 320 W")
+  arbiter.press("node10000{shift_up}", "9999 node10000   400   320   100   400   80 throttled")
+  io.save("stepped/readings", readings)
+  arbiter.wait_for("throttled node9999 from 400 to 350 W")
+  arbiter.quit()
+}
+
 fn large_bad_reading(program: system.Setting) {
   io.save("lab.json", example)
   io.make_folders("noisy")
@@ -149,6 +169,7 @@ fn main() {
   simulated_lab(program)
   large_live_rack(program)
   large_rebalanced_rack(program)
+  large_rack_with_a_step(program)
   large_bad_reading(program)
   readings_as_named_pipe(program)
   limits_as_named_pipe(program)
