@@ -1,7 +1,7 @@
 # Notes
 
 ## Open questions
-- Should a device's step be allowed to exceed the release margin? The ticket doesn't say, but one release could then go over the cap and be taken back, against rules 4 and 5. So such a rack is refused at the start, as it is for the rack's own step. To use a bigger step, raise the margin.
+None.
 
 ## What must always hold
 1. No device is ever throttled below its minimum, or allowed more than its maximum.
