@@ -693,3 +693,65 @@ test "with big steps for its GPUs, the example lab comes to rest sooner" {
     expect count_busy_moves() == 22 and shows(arbiter, "4380 of 4400 W")
   })
 }
+
+// This is README.md's rack as it's printed there, where gpu7 has a step of 80 W.
+fn on_stepped_rack(scene: fn(), saved_limits: Str? = none) {
+  on_rack(with_step(readme_rack, "gpu7", "80"), scene, saved_limits)
+}
+
+const both_at_300 = "storage 300\ngpu7 300\n"
+
+fn is_holding_back(arbiter: HostProcess, line: Int) -> Bool {
+  warning(arbiter).any(row => row.starts_with("Holding power back: line {line} "))
+}
+
+test "a failed sensor on a server that isn't in the rack holds power back, until it works" {
+  on_stepped_rack(saved_limits: both_at_300, scene: () => {
+    arbiter = start_live()
+    for _ in 0..3 {
+      send("{both_at_300}gpu9 N/A\n")
+      expect saved() == both_at_300 and is_holding_back(arbiter, 3)
+      expect shows(arbiter, "300 W spare, holding")
+    }
+
+    send("{both_at_300}gpu9 100\n")
+    expect saved() == "storage 300\ngpu7 380\n" and not shows(arbiter, "Holding power back")
+  })
+}
+
+test "a skipped line that's a device's holds nothing back" {
+  line = each("storage N/A", "storage", "storage 280 W", "  storage  ")
+  on_stepped_rack(saved_limits: both_at_300, scene: () => {
+    arbiter = start_live()
+    send("{line}\ngpu7 300\n")
+    expect saved() == "storage 300\ngpu7 380\n"
+    expect warning(arbiter) == [skipped_line_1, storage_left_out]
+  })
+}
+
+test "a heading, or a name that only begins like a device's, holds power back" {
+  line = each("storage2 N/A", "name watts")
+  on_stepped_rack(saved_limits: both_at_300, scene: () => {
+    arbiter = start_live()
+    send("{line}\ngpu7 300\n")
+    expect saved() == both_at_300 and is_holding_back(arbiter, 1)
+  })
+}
+
+test "throttling goes on while power is held back" {
+  on_stepped_rack(() => {
+    arbiter = start_live()
+    send("storage 300\ngpu7 700\ngpu9 N/A\n")
+    expect saved() == "storage 300\ngpu7 620\n" and is_holding_back(arbiter, 3)
+  })
+}
+
+test "no room is made while power is held back" {
+  on_stepped_rack(saved_limits: "gpu7 540\nstorage 300\n", scene: () => {
+    arbiter = start_live("--rebalance")
+    send("storage 300\ngpu7 540\ngpu9 N/A\n")
+    expect saved() == "gpu7 540\nstorage 300\n" and shows(arbiter, "60 W spare, holding")
+    send("storage 300\ngpu7 540\n")
+    expect saved() == "gpu7 540\nstorage 250\n" and shows(arbiter, "making room for gpu7")
+  })
+}
