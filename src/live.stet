@@ -236,6 +236,12 @@ fn Feed.poll(edit self, folder: Path, edit app: App, now: Duration) {
       and app.decision == (old app).decision
       and app.changes == (old app).changes)
 
+  // No limit rises while something on the feed may be drawing more than was counted.
+  claim if last watt_lines.parse_reading(text, _) returned _
+      and text.lines().any(line => watt_lines.is_stray(line, (old app).rack)) {
+    every at, device in app.rack.devices { device.limit <= (old app).rack.devices[at].limit }
+  }
+
   // The operator is warned after 10 s with no decision.
   claim if now - @used_at >= 10s { app.warning.starts_with("Not arbitrating") }
 

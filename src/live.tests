@@ -457,9 +457,10 @@ fn Load.draws(self, rack: Rack) -> List<Int> {
 }
 
 // Sends one reading of a real load, and returns how far the limits rose in all.
-fn Arbiter.measure(edit self, load: Load, sensors: [Sensor]) -> Int {
+// `other` is what has become of the line for the server that isn't in the rack, if it's bad.
+fn Arbiter.measure(edit self, load: Load, sensors: [Sensor], other: BadWatts?) -> Int {
   before = limits(@app.rack).sum()
-  var readings = "new1 {load.unlisted}\n"
+  var readings = if other is some(bad) { "new1{bad.text}\n" } else { "new1 {load.unlisted}\n" }
   for at, draw in load.draws(@app.rack) {
     readings.add(sensors[at].lines(@app.rack.devices[at].name, draw))
   }
@@ -478,9 +479,10 @@ test "a steady load doesn't flap while the same lines stay bad" (
   steps: u8,
   load: Load,
   sensors: [Sensor; 3],
+  other: BadWatts?,
 ) {
   var arbiter = throttled_by(steps), moves = List<Int>()
-  for _ in 0..20 { moves.push(arbiter.measure(load, sensors)) }
+  for _ in 0..20 { moves.push(arbiter.measure(load, sensors, other)) }
   expect moves.all(rise => rise <= 0) or moves.all(rise => rise >= 0)
   expect moves.last() == 0
 }
@@ -488,11 +490,11 @@ test "a steady load doesn't flap while the same lines stay bad" (
 test "no release takes a steady load over the cap, even as bad lines come and go" (
   steps: u8,
   load: Load,
-  readings: List<[Sensor; 3]>,
+  readings: List<([Sensor; 3], BadWatts?)>,
 ) {
   var arbiter = throttled_by(steps)
-  for sensors in readings {
-    if arbiter.measure(load, sensors) > 0 {
+  for (sensors, other) in readings {
+    if arbiter.measure(load, sensors, other) > 0 {
       expect load.draws(arbiter.app.rack).sum() + load.unlisted <= 1000
     }
   }

@@ -98,6 +98,17 @@ spec fn unlisted_in(lines: [Str], rack: Rack) -> [Unlisted] {
 
 spec fn is_skipped(line: Str) -> Bool { not line.is_blank() and parse_line(line) is none }
 
+// The line is that name, alone or followed by a space and anything else.
+spec fn is_headed_by(line: Str, name: Str) -> Bool {
+  text = line.trim()
+  text.starts_with(name) and (text.size == name.size or text[name.size] == ' ')
+}
+
+// A stray line is one that's skipped, and isn't a rack device's. It may stand for any draw at all.
+pub spec fn is_stray(line: Str, rack: Rack) -> Bool {
+  is_skipped(line) and not rack.devices.any(device => is_headed_by(line, device.name))
+}
+
 // Takes what it can from a reading, since refusing one leaves the rack unprotected.
 pub fn parse_reading(text: Str, rack: Rack) -> Reading {
   // It's refused only if it may be cut short, or has no draw for any device.
