@@ -12,11 +12,12 @@ None.
 6. The same readings, limits, priorities and options always give the same decision.
 7. Moving a device changes only its place in the order, so it keeps its limit and its step, and it's the selected device that moves.
 8. A steady load ends up under the cap, unless the minimums don't allow it.
-9. A reading with a final newline and a draw for at least one of the rack's devices gets exactly one decision, whatever else it holds, by the same rules as any other. No reading gets more, or disturbs the operator's selection or search.
+9. A reading with a final newline and a draw for at least one of the rack's devices gets exactly one decision, whatever else it holds, by the same rules as any other, apart from rule 14. No reading gets more, or disturbs the operator's selection or search.
 10. Each decision starts from the limits that the collector was last sent, even if the disk fails.
-11. With `--rebalance`, on a steady load and order, where devices keep to their limits, the limits come to rest with no device waiting while one below it has power to give up.
+11. With `--rebalance`, on a steady load and order, where devices keep to their limits and power isn't held back, the limits come to rest with no device waiting while one below it has power to give up.
 12. A move is never written to a folder that another arbiter holds.
 13. A rack file in which no device has a step gives the same decisions as it did before devices could have one.
+14. No limit rises, and no room is made, on a reading with a skipped line that isn't a rack device's. This comes before the rules on when power is released or room is made.
 
 ## Other rules
 - The two files are the whole protocol, and a site connects them to its own hardware. The collector must rename a finished file, since one that's caught between two lines looks like a reading that leaves devices out.
@@ -39,7 +40,8 @@ None.
 - A `readings` file that's there at the start is of unknown age, and isn't used. Nor is an empty one.
 - After a reading that's refused whole, the limits hold, with a warning, as they do after 10 s with no new reading.
 - A line that's bad only now and then isn't a steady load, and can make a limit flap. With storage at 100 W of its 300, `storage N/A` throttles gpu7, the next `storage 100` releases it, and so on.
-- A bad line for a server that isn't in the rack counts as nothing. So while `gpu9 N/A` lasts, a release can take the real feed over its cap, and the only sign is the warning of a skipped line.
+- Tabs and a CR around a skipped line don't count, any more than spaces. But only a space can follow a device's name, so `storage`, a tab and `280` holds power back.
+- "Holding power back" is shown for every decision on such a reading, even a throttle, and above the warning of the first skipped line, which may be an earlier one.
 - In a reading, all that comes before a line's last space is the name, however odd. So `gpu7 690 5` is 5 W for a server that isn't in the rack.
 - Each part of a warning gets two rows at most. Names that aren't in the rack are listed once each, shortest first, with control characters shown as �.
 - The 10 s are checked at each look for a reading, so with a long `--every` that warning comes later. A warning about the files stays until the next reading is used, or another warning replaces it. A failed sync adds to a reading's warning instead.

@@ -59,9 +59,14 @@ pub fn App.resume(edit self, limits: [Watts?]) {
 }
 
 // The rack after one decision on these reports, and that decision.
-pub spec fn arbitrated(rack: Rack, reports: [Watts?], unlisted: TotalWatts) -> (Rack, Decision) {
+pub spec fn arbitrated(
+  rack: Rack,
+  reports: [Watts?],
+  unlisted: TotalWatts,
+  holds_back: Bool,
+) -> (Rack, Decision) {
   var next = rack
-  decision = next.arbitrate(reports, unlisted)
+  decision = next.arbitrate(reports, unlisted, holds_back)
   (next, decision)
 }
 
@@ -70,15 +75,21 @@ pub spec fn is_same_place(a: App, b: App) -> Bool {
   a.selected == b.selected and a.query == b.query and a.matches == b.matches
 }
 
-pub fn App.take_reading(edit self, reports: [Watts?], unlisted: TotalWatts = 0) {
+pub fn App.take_reading(
+  edit self,
+  reports: [Watts?],
+  unlisted: TotalWatts = 0,
+  holds_back: Bool = false,
+) {
   require reports.size == @rack.devices.size
 
   // A reading gets exactly one decision, and doesn't disturb the operator.
-  claim @decision is some(made) and (@rack, made) == arbitrated(old @rack, reports, unlisted)
+  claim @decision is some(made)
+    and (@rack, made) == arbitrated(old @rack, reports, unlisted, holds_back)
   claim is_same_place(self, old self) and @warning == old @warning
 
   limits = @rack.devices.map(device => device.limit)
-  decision = @rack.arbitrate(reports, unlisted)
+  decision = @rack.arbitrate(reports, unlisted, holds_back)
   @decision = decision
   if decision is :throttle(at) | :make_room(at, _) | :release(at) {
     device = @rack.devices[at]
@@ -96,7 +107,8 @@ pub spec fn App.has_decided_on(self, reading: Reading, before: Rack) -> Bool {
     }
     and @rack.unlisted == reading.unlisted.sum(server => Int(server.watts))
     and @decision is some(made)
-    and (@rack, made) == arbitrated(before, reading.reports, @rack.unlisted)
+    and (@rack, made)
+      == arbitrated(before, reading.reports, @rack.unlisted, reading.first_stray is not none)
 }
 
 // Takes a live reading, and warns of whatever is wrong with it.
@@ -104,11 +116,16 @@ pub fn App.take_reports(edit self, reading: Reading) {
   require reading.reports.size == @rack.devices.size
 
   claim @has_decided_on(reading, old @rack)
+  claim if reading.first_stray is not none {
+    every at, device in @rack.devices { device.limit <= (old @rack).devices[at].limit }
+  }
+
   claim is_same_place(self, old self)
 
   // There's a warning if, and only if, the reading isn't clean.
   claim @warning.is_empty()
     == (reading.first_skipped is none
+      and reading.first_stray is none
       and reading.unlisted.is_empty()
       and every report in reading.reports { report is not none })
 
@@ -118,6 +135,10 @@ pub fn App.take_reports(edit self, reading: Reading) {
   }
 
   @warning = ""
+  if reading.first_stray is some(number) {
+    @add_warning("Holding power back: line {number} may hide a draw that isn't counted")
+  }
+
   if reading.first_skipped is some(number) {
     @add_warning("Skipped line {number}, the first that isn't a name, a space and whole watts")
   }
@@ -130,7 +151,8 @@ pub fn App.take_reports(edit self, reading: Reading) {
     @add_warning("Not in the rack, but counted: {listed_names(reading.unlisted)}")
   }
 
-  @take_reading(reading.reports, reading.unlisted.sum(server => Int(server.watts)))
+  unlisted = reading.unlisted.sum(server => Int(server.watts))
+  @take_reading(reading.reports, unlisted, holds_back: reading.first_stray is not none)
 }
 
 // These names may hold anything. The shortest come first, so that a long one can't hide the rest.

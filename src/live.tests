@@ -389,12 +389,15 @@ fn good_draws(lines: [Line], server: Server) -> List<Int> {
 }
 
 // A plain model of a decision on the sample rack.
-fn limits_after(take limits: List<Int>, draws: [Int], total: Int) -> List<Int> {
+fn limits_after(take limits: List<Int>, draws: [Int], total: Int, holds_back: Bool) -> List<Int> {
   if total > 1000 and [2, 1, 0].first_where(at => min(limits[at], draws[at]) > 100) is some(at) {
     limits[at] -= 50
   }
 
-  if total < 900 and limits.find_where(limit => limit < 400) is some(at) { limits[at] += 50 }
+  if total < 900 and not holds_back and limits.find_where(limit => limit < 400) is some(at) {
+    limits[at] += 50
+  }
+
   limits
 }
 
@@ -415,14 +418,18 @@ test "a reading with a draw for any device gets one decision, whatever else it h
       })
 
       total = draws.sum() + good_draws(lines, :new1).sum() + good_draws(lines, :new2).sum()
-      expected = limits_after(expected, draws, total)
+      stray = lines.find_where(line => line is :bad(:new1 | :new2, _) | :bad(_, :after_tab))
+      expected = limits_after(expected, draws, total, holds_back: stray is not none)
       expect arbiter.app.rack.total() == total and not warning.contains("Not arbitrating")
 
-      // The warning gives the first skipped line, and each name that it should, once.
+      // The warning gives the first stray and skipped lines, and each name that it should, once.
+      expect warning.starts_with("Holding power back") == (stray is not none)
       words = warning.replace(",", "").replace("\n", " ").words().list()
       skipped = lines.find_where(line => line is :bad(_, _)).map(at => at + 1)
-      expect words.filter_map(word => word.to_int()).first() == skipped
+      expect words.filter_map(word => word.to_int())
+        == [stray.map(at => at + 1), skipped].filter_map(number => number)
       listed = warning.lines()
+        .filter(line => not line.starts_with("Holding power back"))
         .filter_map(line => line.cut(':').1)
         .flat_map(names => { names.split(',').map(name => "{name.trim()}") })
 

@@ -223,8 +223,13 @@ pub spec fn Rack.counted(self, reports: [Watts?]) -> [Watts] {
 
 // Takes one reading, and makes one decision on it. `reports` has each device's draw in order, or
 // none for one that's left out. `unlisted` counts toward the total, though none of it can be
-// throttled.
-pub fn Rack.arbitrate(edit self, reports: [Watts?], unlisted: TotalWatts = 0) -> Decision {
+// throttled. `holds_back` is for a reading that may have missed some of the feed's draw.
+pub fn Rack.arbitrate(
+  edit self,
+  reports: [Watts?],
+  unlisted: TotalWatts = 0,
+  holds_back: Bool = false,
+) -> Decision {
   require reports.size == @devices.size
 
   spec before = old @devices
@@ -246,6 +251,7 @@ pub fn Rack.arbitrate(edit self, reports: [Watts?], unlisted: TotalWatts = 0) ->
   // Under the cap, it's throttled only to make room for a device above it that's waiting.
   claim (result is :make_room(_, _))
     == (@policy.rebalances
+      and not holds_back
       and 0 <= spare <= @policy.margin
       and @policy.cap - total_within_limits(before, draws) - unlisted <= @policy.margin
       and any at in 0..before.size {
@@ -262,7 +268,8 @@ pub fn Rack.arbitrate(edit self, reports: [Watts?], unlisted: TotalWatts = 0) ->
 
   // Power is released only past the margin, and then to the highest priority that lacks any.
   claim if result is :release(at) {
-    spare > @policy.margin
+    not holds_back
+      and spare > @policy.margin
       and at < before.size
       and before[at].limit < before[at].maximum
       and every higher in 0..at { before[higher].limit == before[higher].maximum }
@@ -273,7 +280,7 @@ pub fn Rack.arbitrate(edit self, reports: [Watts?], unlisted: TotalWatts = 0) ->
     can_give_up_below(before, draws, at)
   }
 
-  claim if result is :hold and spare > @policy.margin {
+  claim if result is :hold and spare > @policy.margin and not holds_back {
     match before.find_where(device => device.limit < device.maximum) {
       some(highest) => keeps_a_step(before[highest], @policy, spare)
         and not can_give_up_below(before, draws, highest)
@@ -295,7 +302,7 @@ pub fn Rack.arbitrate(edit self, reports: [Watts?], unlisted: TotalWatts = 0) ->
 
   @record(reports)
   @unlisted = unlisted
-  decision = @decide(reports)
+  decision = @decide(reports, holds_back)
   @apply(decision)
   decision
 }
@@ -308,13 +315,14 @@ fn Rack.record(edit self, reports: [Watts?]) {
   for at, report in reports { @devices[at].draw = report else @devices[at].limit }
 }
 
-fn Rack.decide(self, reports: [Watts?]) -> Decision {
+fn Rack.decide(self, reports: [Watts?], holds_back: Bool) -> Decision {
   headroom = @headroom()
   if headroom < 0 {
     lowest = @lowest_with_room() else return :exhausted
     return :throttle(lowest)
   }
 
+  if holds_back { return :hold }
   if headroom <= @policy.margin {
     return if @policy.rebalances { @decide_on_room(reports, headroom) } else { :hold }
   }

@@ -63,7 +63,13 @@ spec fn is_fair(rack: Rack, habits: [Habit]) -> Bool {
 }
 
 // Makes one decision. The two proofs below are built on what that does.
-fn rebalance(edit rack: Rack, start: Rack, habits: [Habit], unlisted: TotalWatts) -> Decision {
+fn rebalance(
+  edit rack: Rack,
+  start: Rack,
+  habits: [Habit],
+  unlisted: TotalWatts,
+  holds_back: Bool,
+) -> Decision {
   proved require is_on_course(rack, start, habits, unlisted)
 
   spec before = old rack
@@ -79,12 +85,14 @@ fn rebalance(edit rack: Rack, start: Rack, habits: [Habit], unlisted: TotalWatts
     0 <= watts_left(rack, start).sum() < watts_left(before, start).sum()
   }
 
-  claim if result is :hold | :exhausted and keep_to_limits(habits) { is_fair(rack, habits) }
+  claim if result is :hold | :exhausted and keep_to_limits(habits) and not holds_back {
+    is_fair(rack, habits)
+  }
 
   spec draws = counted_under(before, habits)
   reports = reports_under(rack, habits)
   prove before.counted(reports) == draws
-  made = rack.arbitrate(reports, unlisted)
+  made = rack.arbitrate(reports, unlisted, holds_back)
   spec step = step_taken(before, made)
 
   // A release goes to the highest throttled device, so it never goes to one that has fallen.
@@ -128,6 +136,7 @@ pub fn never_flaps_when_rebalancing(
   start: Rack,
   habits: [Habit],
   unlisted: TotalWatts,
+  holds_back: Bool,
   rounds: Size,
 ) -> Bool {
   require habits.size == start.devices.size, start.policy.rebalances
@@ -139,7 +148,7 @@ pub fn never_flaps_when_rebalancing(
     invariant is_on_course(rack, start, habits, unlisted)
 
     before = copy rack
-    _ = rebalance(edit rack, start, habits, unlisted)
+    _ = rebalance(edit rack, start, habits, unlisted, holds_back)
     total = counted_under(rack, habits).sum(draw => Int(draw)) + unlisted
     for at, device in rack.devices {
       if turns_back(start.devices[at].limit, before.devices[at].limit, device.limit) {
@@ -153,13 +162,13 @@ pub fn never_flaps_when_rebalancing(
   true
 }
 
-// Sooner or later a decision moves nothing. If the devices keep to their limits, none is then
-// waiting while one below it has power to give up.
-pub fn comes_to_rest(start: Rack, habits: [Habit], unlisted: TotalWatts) -> Rack {
+// Sooner or later a decision moves nothing. If the devices keep to their limits, and power isn't
+// held back, none is then waiting while one below it has power to give up.
+pub fn comes_to_rest(start: Rack, habits: [Habit], unlisted: TotalWatts, holds_back: Bool) -> Rack {
   require habits.size == start.devices.size, start.policy.rebalances
   claim terminates
   claim result.devices.size == habits.size
-  claim if keep_to_limits(habits) { is_fair(result, habits) }
+  claim if keep_to_limits(habits) and not holds_back { is_fair(result, habits) }
 
   var rack = copy start
   loop {
@@ -167,18 +176,28 @@ pub fn comes_to_rest(start: Rack, habits: [Habit], unlisted: TotalWatts) -> Rack
     invariant is_on_course(rack, start, habits, unlisted)
     decreases watts_left(rack, start).sum()
 
-    if rebalance(edit rack, start, habits, unlisted) is :hold | :exhausted { return rack }
+    if rebalance(edit rack, start, habits, unlisted, holds_back) is :hold | :exhausted {
+      return rack
+    }
   }
 }
 
 // A decision that moves nothing is followed by another, and so on for ever.
-pub fn stays_at_rest(take rack: Rack, habits: [Habit], unlisted: TotalWatts) -> Bool {
+pub fn stays_at_rest(
+  take rack: Rack,
+  habits: [Habit],
+  unlisted: TotalWatts,
+  holds_back: Bool,
+) -> Bool {
   require habits.size == rack.devices.size
   claim result
 
   spec before = rack
-  if rack.arbitrate(reports_under(rack, habits), unlisted) is not :hold | :exhausted { return true }
+  if rack.arbitrate(reports_under(rack, habits), unlisted, holds_back) is not :hold | :exhausted {
+    return true
+  }
+
   prove reports_under(rack, habits) == reports_under(before, habits)
   prove rack.counted(reports_under(rack, habits)) == before.counted(reports_under(before, habits))
-  rack.arbitrate(reports_under(rack, habits), unlisted) is :hold | :exhausted
+  rack.arbitrate(reports_under(rack, habits), unlisted, holds_back) is :hold | :exhausted
 }

@@ -162,7 +162,7 @@ spec fn step_taken(rack: Rack, decision: Decision) -> Int {
 }
 
 // What else is in each live reading.
-pub data Rest { unlisted: List<Unlisted>, first_skipped: Int? }
+pub data Rest { unlisted: List<Unlisted>, first_skipped: Int?, first_stray: Int? }
 
 // What the servers that aren't in the rack leave of its cap. It may be negative.
 spec fn Rest.leaves(self, rack: Rack) -> Int {
@@ -204,10 +204,21 @@ fn take_steady_reports(edit app: App, habits: [Habit], rest: Rest) {
 
   spec draws = counted_under(start, habits)
   reports = reports_under(app.rack, habits)
-  app.take_reports(Reading { reports, unlisted: rest.unlisted, first_skipped: rest.first_skipped })
+  app.take_reports(Reading {
+    reports,
+    unlisted: rest.unlisted,
+    first_skipped: rest.first_skipped,
+    first_stray: rest.first_stray,
+  })
+
   prove start.counted(reports_under(start, habits)) == draws
   spec made = app.decision else :hold
-  prove (app.rack, made) == arbitrated(start, reports_under(start, habits), app.rack.unlisted)
+  prove (app.rack, made) == arbitrated(
+    start,
+    reports_under(start, habits),
+    app.rack.unlisted,
+    rest.first_stray is not none,
+  )
   spec next = counted_under(app.rack, habits)
   prove if made is :throttle(at) | :make_room(at, _) | :release(at) {
     next == draws.with_item_at(at, next[at])

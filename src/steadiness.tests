@@ -135,7 +135,7 @@ test "when rebalancing, each limit moves one way, and none is left waiting above
   )
   policy = Policy.new(cap, step + 1, margin, rebalances: true)
   var rack = rebalancing_rack(starts, policy)
-  expect never_flaps_when_rebalancing(rack, habits, 0, 10)
+  expect never_flaps_when_rebalancing(rack, habits, 0, false, 10)
 
   // Late readings are allowed for by a step of margin each, as without rebalancing.
   var seen = rack.devices.map(device => [Int(device.limit)].sorted())

@@ -74,6 +74,8 @@ pub data Reading {
   unlisted: List<Unlisted>,
   // The number of the first line that's neither good nor blank.
   first_skipped: Int?,
+  // The number of the first such line that isn't a rack device's.
+  first_stray: Int?,
 }
 
 pub data NoDraws {}
@@ -133,11 +135,20 @@ pub fn parse_reading(text: Str, rack: Rack) -> Reading {
     result.first_skipped == text.lines().find_where(line => is_skipped(line)).map(at => at + 1)
   }
 
+  claim if succeeds {
+    result.first_stray == text.lines().find_where(line => is_stray(line, rack)).map(at => at + 1)
+  }
+
   lines = finished_lines(text)
   names = Set.of(rack.devices.map(device => device.name))
-  var by_name = Map<Text, Watts?>(), unlisted = List<Unlisted>(), first_skipped: Int? = none
+  longest = rack.devices.map(device => device.name.size).max() else 0
+  var by_name = Map<Text, Watts?>(), unlisted = List<Unlisted>()
+  var first_skipped: Int? = none, first_stray: Int? = none
   for index, line in lines {
     invariant unlisted == unlisted_in(lines[..index], rack)
+    invariant first_skipped == lines[..index].find_where(done => is_skipped(done)).map(at => at + 1)
+    invariant first_stray
+      == lines[..index].find_where(done => is_stray(done, rack)).map(at => at + 1)
     invariant every device in rack.devices {
       match by_name.get(device.name) {
         none => watts_for(lines[..index], device.name).size == 0
@@ -149,13 +160,30 @@ pub fn parse_reading(text: Str, rack: Rack) -> Reading {
     match parse_line(line) {
       some((name, watts)) if not names.has(name) => unlisted.push(Unlisted { name, watts })
       some((name, watts)) => by_name[name] = if by_name.has(name) { none } else { some(watts) }
-      none => if first_skipped is none and not line.is_blank() { first_skipped = index + 1 }
+      none => if first_stray is none and not line.is_blank() {
+        if first_skipped is none { first_skipped = index + 1 }
+        if not is_headed_by_any(line, names, longest) { first_stray = index + 1 }
+      }
     }
   }
 
   reports = rack.devices.map(device => try by_name.get(device.name))
   if reports.all(report => report is none) { fail NoDraws {} }
-  Reading { reports, unlisted, first_skipped }
+  Reading { reports, unlisted, first_skipped, first_stray }
+}
+
+// A name may have spaces of its own, so it could end at any of the line's. Stopping at the size of
+// the longest name keeps a huge line quick.
+fn is_headed_by_any(line: Str, names: Set<Text>, longest: Size) -> Bool {
+  proved require every name in names { name.size <= longest }
+  claim result == any name in names { is_headed_by(line, name) }
+
+  text = line.trim()
+  for end in 0..=min(text.size, longest) {
+    if (end == text.size or text[end] == ' ') and names.has(text[..end]) { return true }
+  }
+
+  false
 }
 
 fn finished_lines(text: Str) -> List<Str> {

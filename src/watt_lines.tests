@@ -30,3 +30,16 @@ test "limits are written in order of priority, and read back" {
 test "no text causes a panic" (text: Text) {
   _ = parsed(text) catch _ { [] }
 }
+
+fn first_stray(lines: Str) -> Int? {
+  parse_reading("storage 1\n{lines}\n", rack_of(["storage", "gpu 7", "é"])).first_stray
+}
+
+test "a skipped line is a device's if it's the name, alone or followed by a space" {
+  expect first_stray(each("gpu 7 N/A", " gpu 7  N/A ", "gpu 7 1 W", "storage\r", "é", "é ?"))
+    is none
+  expect first_stray(each("gpu", "gpu N/A", "gpu 70 N/A", "gpu  7 ?", "storage\t1", "éé", "? é"))
+    == 2
+}
+
+expect first_stray("storage N/A\n\ngpu9 1\ngpu9 N/A\nname watts") == 5

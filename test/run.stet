@@ -141,6 +141,7 @@ fn large_bad_reading(program: system.Setting) {
   noise = List.filled_by(200_000, at => "other{at} 1000000000\nother{at} N/A\n").join("")
   io.save("noisy/readings", "core-switch 100\n{"\x1b[2J".repeat(1_000_000)} 0\n{noise}")
   arbiter.wait_for("OVER by 2000000000")
+  arbiter.wait_for("Holding power back: line 4 ")
   arbiter.wait_for("Skipped line 4,")
   arbiter.wait_for("Not in the rack, but counted: other0, other1,")
   arbiter.press("gpu7", "Find: gpu7")
