@@ -1,4 +1,7 @@
 // These tests run main on a simulated machine, and play both its collector and its operator.
+import file_details
+import io
+import system { FileTime }
 import extra/tui
 import server/scenarios {
   HostProcess, becomes_true, main_host, read_file, start_command, wait, write_file,
@@ -753,5 +756,39 @@ test "no room is made while power is held back" {
     expect saved() == "gpu7 540\nstorage 300\n" and shows(arbiter, "60 W spare, holding")
     send("storage 300\ngpu7 540\n")
     expect saved() == "gpu7 540\nstorage 250\n" and shows(arbiter, "making room for gpu7")
+  })
+}
+
+// Renames a reading into place with a time that's always the same, as `cp -p` would leave it.
+fn put_with_same_time(readings: Str) {
+  main_host().edit_disk(disk => {
+    disk.write_file("live/next", readings)
+    with Fs, Disk, FileInfo, FileControl = edit disk {
+      time = FileTime.from_seconds(1_000_000)
+      file_details.set_times("live/next", time, time) catch _ { panic("it's there") }
+      expect Fs.rename(:path("live/next"), :path("live/readings")) is :done
+    }
+  })
+}
+
+test "a new reading gets one decision, even with the size and time of the last" {
+  on_stepped_rack(() => {
+    arbiter = start_live()
+    put_with_same_time("storage 100\ngpu7 200\n")
+    expect comes_to_show(arbiter, "600 W spare")
+    put_with_same_time("storage 200\ngpu7 500\n")
+    put_with_same_time("storage 300\ngpu7 700\n")
+    wait(1s)
+    expect saved() == "storage 300\ngpu7 620\n"
+
+    main_host().edit_disk(disk => with Fs, Disk, FileInfo, FileControl = edit disk {
+      file_details.chmod("live/readings", 0o600) catch _ { panic("it's there") }
+    })
+
+    wait(1s)
+    expect saved() == "storage 300\ngpu7 620\n"
+    for _ in 0..2 { put_with_same_time("storage 300\ngpu7 700\n") }
+    wait(1s)
+    expect saved() == "storage 300\ngpu7 540\n"
   })
 }
