@@ -1,6 +1,6 @@
 import file_details
-import system { FakeDisk }
-import ./samples { limits, names, rack_of }
+import system { FakeDisk, FileTime }
+import ./samples { limits, names, rack_of, rack_with_steps }
 
 with Fs, Disk, FileInfo, FileControl = FakeDisk.new(), HeldLock = LockHolder.new()
 
@@ -607,5 +607,60 @@ test "whatever fails, a look leaves the right watts, and the order or else a war
         expect app.order_warning.is_empty() or not look.failing_calls.is_empty()
       }
     }
+  }
+}
+
+// These all have the same size, and the usable ones are over the cap.
+table Contents | text: Str               | is_usable: Bool {
+  usual        | overloaded              | true
+  other        | "a 400\nb 400\nc 399\n" | true
+  cut_short    | "a 400\nb 400\nc 4000"  | false
+  empty_lines  | "{"\n".repeat(18)}"     | false
+}
+
+type Happening = renamed_in(Contents) | removed | chmod | linked | restart | look | look_when_full
+
+test "each usable file that's new at a look gets one decision, though all have one size and time" (
+  happenings: List<Happening>,
+) {
+  io.make_folders("live")
+  var lab = rack_with_steps([("a", 1), ("b", 1), ("c", 1)])
+  var folder = LockedFolder.open("live", edit lab), app = App.new(lab)
+  var is_due = false, decisions = 0
+  for round, happening in happenings + [:look] {
+    match happening {
+      :renamed_in(contents) => {
+        io.save("live/next", contents.text)
+        file_details.set_times("live/next", FileTime.from_seconds(1), FileTime.from_seconds(1))
+        io.rename("live/next", "live/readings")
+        is_due = contents.is_usable
+      }
+      :removed => {
+        io.remove("live/readings")
+        is_due = false
+      }
+      :chmod => if io.exists("live/readings") { file_details.chmod("live/readings", 0o600) }
+      :linked => if io.exists("live/readings") {
+        file_details.make_hard_link("live/readings", "./copy{round}")
+      }
+      :restart => {
+        HeldLock.release()
+        folder = LockedFolder.open("live", edit lab)
+        app = App.new(lab)
+        is_due = false
+      }
+      :look => {
+        folder.poll(edit app, 0s)
+        if is_due { decisions += 1 }
+        is_due = false
+      }
+      :look_when_full => {
+        Fs.write_errors_one_in = 1
+        folder.poll(edit app, 0s)
+        Fs.write_errors_one_in = 0
+      }
+    }
+
+    expect limits(app.rack).sum() == 1200 - decisions
   }
 }
