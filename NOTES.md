@@ -12,7 +12,7 @@ None.
 6. The same readings, limits, priorities and options always give the same decision.
 7. Moving a device changes only its place in the order, so it keeps its limit and its step, and it's the selected device that moves.
 8. A steady load ends up under the cap, unless the minimums don't allow it.
-9. A reading with a final newline and a draw for at least one of the rack's devices gets exactly one decision, whatever else it holds, by the same rules as any other, apart from rule 14. No reading gets more, or disturbs the operator's selection or search.
+9. A reading that's new at a look, with a final newline and a draw for at least one of the rack's devices, gets exactly one decision, whatever its size, its time and whatever else it holds, by the same rules as any other, apart from rule 14. No reading gets more, or disturbs the operator's selection or search.
 10. Each decision starts from the limits that the collector was last sent, even if the disk fails.
 11. With `--rebalance`, on a steady load and order, where devices keep to their limits and power isn't held back, the limits come to rest with no device waiting while one below it has power to give up.
 12. A move is never written to a folder that another arbiter holds.
@@ -38,6 +38,8 @@ None.
 - After a search that matches nothing, the priority keys do nothing until it's corrected or cleared. A move or a new selection ends a search.
 - Devices start at their maximums, unless `limits` has a line for them. A saved limit outside a device's range moves to the nearer end, and none is rounded to a step. A `limits` that's a link or anything else but a plain file, is malformed, or names a device twice or one that isn't in the rack, stops the program from starting.
 - A `readings` file that's there at the start is of unknown age, and isn't used. Nor is an empty one.
+- A reading is new if it's another file than the last one used, or if that file's size or time has changed, as by `touch`. A `chmod` or a hard link doesn't make it new, nor does a rewrite in place that keeps both the size and the time.
+- To tell files apart, the last one used is kept open, as is the one that's there at the start. If that one can't be opened, a later file with its very size and time may be taken for it, until there has been a decision.
 - After a reading that's refused whole, the limits hold, with a warning, as they do after 10 s with no new reading.
 - A line that's bad only now and then isn't a steady load, and can make a limit flap. With storage at 100 W of its 300, `storage N/A` throttles gpu7, the next `storage 100` releases it, and so on.
 - Tabs and a CR around a skipped line don't count, any more than spaces. But only a space can follow a device's name, so `storage`, a tab and `280` holds power back.

@@ -1,5 +1,6 @@
 // Real devices, by way of a folder. The site's own collector replaces the file `readings` there,
 // and applies the limits that it finds in the file `limits`.
+import file_details
 import io
 import ./app { App, is_same_place }
 import ./rack { Rack }
@@ -31,6 +32,15 @@ fn LockHolder.release(edit self) { @locked = none }
 fn LockHolder.covers(self, folder: io.Stat) -> Bool {
   @locked is some((_, stat)) and stat.is_same_file(folder)
 }
+
+// The readings file that was last used is kept open. Otherwise the disk could give its identity to
+// a new one, which with the same size and time would be taken for it.
+pub shared port HeldReading = ReadingHolder { hold }
+
+pub type ReadingHolder { file: io.File? }
+
+pub fn ReadingHolder.new() -> ReadingHolder { ReadingHolder { file: none } }
+fn ReadingHolder.hold(edit self, take file: io.File?) { @file = file }
 
 pub type FolderError = in_use | unusable(io.Error) | bad_limits(watt_lines.BadLine)
 
@@ -195,7 +205,20 @@ fn start(folder: Path, edit rack: Rack, keeps_order: Bool = false) -> Feed {
   rack.resume(watt_lines.parse_limits(saved, rack))
   if keeps_order { rack.restore_order(watt_lines.saved_ranks(saved, rack)) }
   io.save(path, watt_lines.format_limits(rack))
-  Feed { last_used: io.stat("{folder}/readings") }
+  Feed { last_used: pass_over("{folder}/readings") }
+}
+
+// Returns the version of the readings file that's there now, and holds it as if it had been used.
+fn pass_over(path: Path) -> io.Stat? {
+  // One that can't be opened doesn't stop the start, since the first look will warn of it.
+  file = file_details.open_regular_file(path) catch e {
+    HeldReading.hold(none)
+    return if e.reason is :missing { none } else { io.stat(path) }
+  }
+
+  version = file.stat()
+  HeldReading.hold(take file)
+  version
 }
 
 // Makes a decision if there's a new reading.
@@ -217,6 +240,9 @@ fn Feed.poll(edit self, folder: Path, edit app: App, now: Duration) {
 
   claim not io.rename returned _
     or (@used_at == now and last io.File.stat returned version and @last_used == version)
+
+  // The held file changes with each decision, and only then.
+  claim (HeldReading.hold called) == (io.rename returned _)
 
   // What's sent is the decision on what was read, and a decision that isn't sent changes nothing.
   claim after watt_lines.parse_reading(_, _) returned _ { send_limits called }
@@ -281,6 +307,7 @@ fn Feed.use_new_reading(edit self, folder: Path, edit app: App, now: Duration) {
   send_limits(folder, next.rack)
   app = next
   (@last_used, @used_at) = (version, now)
+  HeldReading.hold(take file)
 
   io.sync(folder) catch e {
     app.add_warning("A power cut may undo the latest limits: {e}")

@@ -2,7 +2,9 @@ import file_details
 import system { FakeDisk, FileTime }
 import ./samples { limits, names, rack_of, rack_with_steps }
 
-with Fs, Disk, FileInfo, FileControl = FakeDisk.new(), HeldLock = LockHolder.new()
+with Fs, Disk, FileInfo, FileControl = FakeDisk.new(),
+  HeldLock = LockHolder.new(),
+  HeldReading = ReadingHolder.new()
 
 const overloaded = "a 400\nb 400\nc 400\n"
 
@@ -53,6 +55,18 @@ test "a restart keeps the limits, and doesn't use the old reading" {
   var second = started()
   second.poll()
   expect limits(second.app.rack) == [400, 400, 350] and saved() == "a 400\nb 400\nc 350\n"
+}
+
+test "a reading that can't be opened at the start doesn't stop it, and isn't used later" {
+  io.make_folders("live")
+  io.save("live/readings", overloaded)
+  file_details.chmod("live/readings", 0)
+  var arbiter = started()
+  arbiter.poll()
+  expect arbiter.app.warning.starts_with("Not arbitrating")
+  file_details.chmod("live/readings", 0o600)
+  arbiter.poll()
+  expect arbiter.app.decision is none
 }
 
 test "a saved limit is brought into a range that has changed" {

@@ -9,7 +9,7 @@ import screen_io { ScreenIo }
 import terminal
 import extra/term_ui as ui
 import ./app { App }
-import ./live { HeldLock, LockHolder, LockedFolder }
+import ./live { HeldLock, HeldReading, LockHolder, LockedFolder, ReadingHolder }
 import ./rack { Rack, all_reported }
 import ./rack_file
 import ./simulation { Simulation }
@@ -118,7 +118,7 @@ fn run(options: Options) -> ui.Ending {
 
 fn main() -> u8 {
   options = cli.read<Options>("rack-power") catch e { return cli.report(e) }
-  ending = with HeldLock = LockHolder.new() {
+  ending = with HeldLock = LockHolder.new(), HeldReading = ReadingHolder.new() {
     run(options) catch e { return io.report(1, "rack-power: {e.message}") }
   }
 

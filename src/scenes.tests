@@ -1,6 +1,5 @@
 // These tests run main on a simulated machine, and play both its collector and its operator.
 import file_details
-import io
 import system { FileTime }
 import extra/tui
 import server/scenarios {
