@@ -1,5 +1,6 @@
 // These tests run main on a simulated machine, and play both its collector and its operator.
 import file_details
+import sim
 import system { FileTime }
 import extra/tui
 import server/scenarios {
@@ -789,5 +790,50 @@ test "a new reading gets one decision, even with the size and time of the last" 
     for _ in 0..2 { put_with_same_time("storage 300\ngpu7 700\n") }
     wait(1s)
     expect saved() == "storage 300\ngpu7 540\n"
+  })
+}
+
+const low_limits = "storage 100\ngpu7 150\n"
+
+// Returns the limits that the table shows, as they'd be saved.
+fn shown_limits(arbiter: HostProcess) -> Text {
+  rows = screen(arbiter).lines().map(row => row.words().map(word => "{word}"))
+  heading = rows.find_where(row => row.has("Limit")) else panic("there's a table")
+  rows[heading + 1..heading + 3].map(row => "{row[1]} {row[3]}\n").join("")
+}
+
+// Does `work`, and swaps in a folder with saved limits just before one of its file operations.
+// Returns false if it didn't have that many.
+fn swaps_folder_at(operation: Int, work: concurrent fn(), then: concurrent fn()) -> Bool {
+  (_, swap) = sim.pause_at_file_operation(operation, 1m, work, _ => {
+    make_folder_anew("./swapped")
+    write_file("live/limits", low_limits)
+    then()
+    true
+  })
+
+  swap is not none
+}
+
+test "a decision that's under way leaves a new folder's limits alone" {
+  (operation, has_second) = (each(1..=30), each(false, true))
+  on_stepped_rack(() => {
+    first = start_live("--every 1s")
+    write_file("live/readings", "storage 300\ngpu7 700\n")
+    is_swapped = swaps_folder_at(
+      operation,
+      () => wait(1.5s),
+      () => if has_second { expect shown_limits(start_live()) == low_limits },
+    )
+
+    if operation == 30 { expect not is_swapped }  // So no operation was left out.
+    if not is_swapped { return }
+    wait(1.1s)
+    expect saved() == low_limits
+    if has_second {
+      expect shows(first, "another arbiter is using that folder")
+    } else {
+      expect shown_limits(first) == low_limits
+    }
   })
 }
