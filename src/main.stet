@@ -15,6 +15,13 @@ import ./rack_file
 import ./simulation { Simulation }
 import ./view
 
+// Nothing is written by its path, which may lead to another folder at any moment. It goes through
+// an open folder, and src/live.stet claims which.
+claim never uses files except [
+  files.read, io.Folder.open_to_edit, io.Folder.lock, io.Folder.save, io.Folder.remove,
+  io.Folder.stage, io.Folder.rename, io.Folder.sync,
+]
+
 // Keeps the rack that the JSON file RACK describes under its power cap.
 data Options {
   rack: cli.File,

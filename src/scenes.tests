@@ -803,12 +803,12 @@ fn shown_limits(arbiter: HostProcess) -> Text {
 }
 
 // Does `work`, and swaps in a folder with saved limits just before one of its file operations.
-// Returns false if it didn't have that many.
-fn swaps_folder_at(operation: Int, work: concurrent fn(), then: concurrent fn()) -> Bool {
+// Returns false if it didn't have that many. With `has_second`, another arbiter starts there.
+fn swaps_folder_at(operation: Int, work: concurrent fn(), has_second: Bool = false) -> Bool {
   (_, swap) = sim.pause_at_file_operation(operation, 1m, work, _ => {
     make_folder_anew("./swapped")
     write_file("live/limits", low_limits)
-    then()
+    if has_second { expect shown_limits(start_live()) == low_limits }
     true
   })
 
@@ -820,12 +820,7 @@ test "a decision that's under way leaves a new folder's limits alone" {
   on_stepped_rack(() => {
     first = start_live("--every 1s")
     write_file("live/readings", "storage 300\ngpu7 700\n")
-    is_swapped = swaps_folder_at(
-      operation,
-      () => wait(1.5s),
-      () => if has_second { expect shown_limits(start_live()) == low_limits },
-    )
-
+    is_swapped = swaps_folder_at(operation, () => wait(1.5s), has_second)
     if operation == 30 { expect not is_swapped }  // So no operation was left out.
     if not is_swapped { return }
     wait(1.1s)
@@ -834,6 +829,29 @@ test "a decision that's under way leaves a new folder's limits alone" {
       expect shows(first, "another arbiter is using that folder")
     } else {
       expect shown_limits(first) == low_limits
+    }
+  })
+}
+
+// The other times at which an arbiter writes.
+type Occasion = start | starting_over | move
+
+test "whenever a folder is swapped in, its saved limits are the ones that stay" {
+  (occasion, operation) = (each(Occasion.all), each(1..=45))
+  on_stepped_rack(saved_limits: both_at_300, scene: () => {
+    options = "--rebalance --every 1s"
+    running = if occasion is :start { none } else { some(start_live(options)) }
+    if occasion is :starting_over { make_folder_anew() }
+    is_swapped = swaps_folder_at(operation, () => {
+      arbiter = running else start_live(options)
+      if occasion is :move { arbiter.type_text(shift_down) }
+      wait(1.5s)
+    })
+
+    if operation == 45 { expect not is_swapped }  // So no operation was left out.
+    wait(1.1s)
+    if is_swapped {
+      expect saved().lines().sorted() == low_limits.lines().sorted()
     }
   })
 }
