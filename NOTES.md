@@ -15,7 +15,7 @@ None.
 9. A reading that's new at a look, with a final newline and a draw for at least one of the rack's devices, gets exactly one decision, whatever its size, its time and whatever else it holds, by the same rules as any other, apart from rule 14. No reading gets more, or disturbs the operator's selection or search.
 10. Each decision starts from the limits that the collector was last sent, even if the disk fails.
 11. With `--rebalance`, on a steady load and order, where devices keep to their limits and power isn't held back, the limits come to rest with no device waiting while one below it has power to give up.
-12. A move is never written to a folder that another arbiter holds.
+12. An arbiter writes only to a folder that it holds, and whose saved limits it has taken up. That goes for a start, a decision and a move, whenever the folder is replaced.
 13. A rack file in which no device has a step gives the same decisions as it did before devices could have one.
 14. No limit rises, and no room is made, on a reading with a skipped line that isn't a rack device's. This comes before the rules on when power is released or room is made.
 
@@ -36,7 +36,7 @@ None.
 - A name is shown in full, and wraps if it has to. Typing a whole name always selects that device.
 - A search of only spaces matches nothing. A search is cut off 100 bytes past the length of the longest name.
 - After a search that matches nothing, the priority keys do nothing until it's corrected or cleared. A move or a new selection ends a search.
-- Devices start at their maximums, unless `limits` has a line for them. A saved limit outside a device's range moves to the nearer end, and none is rounded to a step. A `limits` that's a link or anything else but a plain file, is malformed, or names a device twice or one that isn't in the rack, stops the program from starting.
+- Devices start at their maximums, unless `limits` has a line for them. A saved limit outside a device's range moves to the nearer end, and none is rounded to a step. A `limits` that's a link or anything else but a plain file, is malformed, or names a device twice or one that isn't in the rack, stops the program from starting. A link that's put there later is replaced at the next decision, by a file with a new file's permissions.
 - A `readings` file that's there at the start is of unknown age, and isn't used. Nor is an empty one.
 - A reading is new if it's another file than the last one used, or if that file's size or time has changed, as by `touch`. A `chmod` or a hard link doesn't make it new, nor does a rewrite in place that keeps both the size and the time.
 - To tell files apart, the last one used is kept open, as is the one that's there at the start. If that one can't be opened, a later file with its very size and time may be taken for it, until there has been a decision.
@@ -48,7 +48,7 @@ None.
 - Each part of a warning gets two rows at most. Names that aren't in the rack are listed once each, shortest first, with control characters shown as �.
 - The 10 s are checked at each look for a reading, so with a long `--every` that warning comes later. A warning about the files stays until the next reading is used, or another warning replaces it. A failed sync adds to a reading's warning instead.
 - A decision that can't be written to `limits` isn't shown as made. It's tried again, with a warning. One that's written but can't be synced counts, with a warning that a power cut may undo it.
-- Only one arbiter can use a folder at a time. If the folder is made anew, the arbiter starts over in it at its next look, with the limits that it finds there, or else its own. As at a start, it doesn't use a reading that's already there. If another arbiter got there first, it waits with a warning.
+- Only one arbiter can use a folder at a time. If the folder is made anew, the arbiter starts over in it at its next look, with the limits that it finds there, or else its own. As at a start, it doesn't use a reading that's already there. If another arbiter got there first, it waits with a warning. A decision that was already under way is written to the old folder, and counts.
 - The exit code is 0 after Ctrl-Q, 130 after Ctrl-C, 2 for a wrong command line and 1 if it can't start.
 
 With `--rebalance`:

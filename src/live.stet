@@ -57,7 +57,17 @@ pub FolderError is Shown {
 // With `keeps_order`, the rack takes up the saved order as well as the saved limits, and each
 // move is saved.
 pub fn LockedFolder.open(path: Path, edit rack: Rack, keeps_order: Bool = false) -> LockedFolder {
-  claim before start(_, _, _) { io.Folder.lock returned _ }
+  claim before start(started, _, _, _) {
+    last io.Folder.lock(locked, _, _) returned _ and identical(locked, started)
+  }
+
+  // The folder isn't written to again unless its saved limits have been taken up.
+  claim before HeldLock.hold(_, held) {
+    last start(started, _, _, _) returned _ and any io.Folder.stat(asked, name) returned found {
+      identical(asked, started) and name == "" and found == held
+    }
+  }
+
   claim if succeeds { HeldLock.hold called }
 
   {
@@ -65,7 +75,7 @@ pub fn LockedFolder.open(path: Path, edit rack: Rack, keeps_order: Bool = false)
     lock = folder.lock(0s) catch io.Error { reason: :busy, .. } { fail FolderError.in_use }
     stat = folder.stat() else fail io.error(path, :missing)
     in_rack_file = rack.order()
-    feed = start(path, edit rack, keeps_order)
+    feed = start(folder, path, edit rack, keeps_order)
     HeldLock.hold(take lock, stat)
     order = if keeps_order {
       some(KeptOrder { in_rack_file, in_limits: rack.order() })
@@ -140,13 +150,28 @@ pub fn LockedFolder.save_order(edit self, edit app: App) {
   }
 }
 
-// This writes to the very folder that it has checked, even if another takes its name meanwhile.
-fn save_if_locked(path: Path, rack: Rack) {
-  claim before io.Folder.save(_, _, _, _, _) { last HeldLock.covers returned true }
+// What's written through the result goes to the very folder that was checked, even if another takes
+// its name meanwhile.
+fn open_if_locked(path: Path) -> io.Folder {
+  claim if succeeds {
+    last io.Folder.stat(asked, name) returned some(found)
+      and identical(asked, result)
+      and name == ""
+      and last HeldLock.covers(checked) returned true
+      and checked == found
+  }
 
   folder = io.Folder.open_to_edit(path)
   if not (folder.stat() is some(found) and HeldLock.covers(found)) { fail io.error(path, :changed) }
-  folder.save("limits", watt_lines.format_limits(rack))
+  folder
+}
+
+fn save_if_locked(path: Path, rack: Rack) {
+  claim before io.Folder.save(folder, _, _, _, _) {
+    any open_if_locked returned locked { identical(folder, locked) }
+  }
+
+  open_if_locked(path).save("limits", watt_lines.format_limits(rack))
 }
 
 pub fn LockedFolder.is_reordered(self, rack: Rack) -> Bool {
@@ -184,28 +209,32 @@ spec fn is_safe_to_read(found: io.Stat?) -> Bool { found is none or found?.kind 
 
 // Carries on from the limits of an earlier run, so that a restart doesn't release them all at once.
 // A reading that's already there is of unknown age, so it's never used.
-fn start(folder: Path, edit rack: Rack, keeps_order: Bool = false) -> Feed {
-  claim before io.read_text(_, _) {
-    last io.stat_no_follow returned found and is_safe_to_read(found)
+fn start(folder: io.Folder, path: Path, edit rack: Rack, keeps_order: Bool = false) -> Feed {
+  claim before io.Folder.read_text(source, _, _) {
+    identical(source, folder) and last io.Folder.stat returned found and is_safe_to_read(found)
   }
 
   // Saved limits are overwritten only once they have been understood, and by the ones in force.
-  claim before io.save(_, _, _) { watt_lines.parse_limits returned _ }
+  claim before io.Folder.save(target, _, _, _, _) {
+    identical(target, folder) and watt_lines.parse_limits returned _
+  }
+
   claim if succeeds {
-    any io.save(_, saved, _) returned _ { saved == watt_lines.format_limits(rack).bytes }
+    any io.Folder.save(_, _, saved, _, _) returned _ {
+      saved == watt_lines.format_limits(rack).bytes
+    }
   }
 
   // Even a link is refused, since a decision would replace it, and not the file that it leads to.
-  path: Path = "{folder}/limits"
-  if io.stat_no_follow(path) is some(found) and found.kind is not :file {
-    fail io.error(path, if found.kind is :link { :link } else { :not_file })
+  if folder.stat("limits") is some(found) and found.kind is not :file {
+    fail folder.error("limits", if found.kind is :link { :link } else { :not_file })
   }
 
-  saved = io.read_text(path) catch io.Error { reason: :missing, .. } { "" }
+  saved = folder.read_text("limits") catch io.Error { reason: :missing, .. } { "" }
   rack.resume(watt_lines.parse_limits(saved, rack))
   if keeps_order { rack.restore_order(watt_lines.saved_ranks(saved, rack)) }
-  io.save(path, watt_lines.format_limits(rack))
-  Feed { last_used: pass_over("{folder}/readings") }
+  folder.save("limits", watt_lines.format_limits(rack))
+  Feed { last_used: pass_over("{path}/readings") }
 }
 
 // Returns the version of the readings file that's there now, and holds it as if it had been used.
@@ -233,30 +262,35 @@ fn Feed.poll(edit self, folder: Path, edit app: App, now: Duration) {
   claim is_same_place(app, old app)
 
   // A version of the file that has had its decision never gets another.
-  claim App.take_reports.calls.size <= 1 and io.rename.calls.size <= 1
-  claim before io.rename(_, _, _) {
+  claim App.take_reports.calls.size <= 1 and io.Folder.rename.calls.size <= 1
+  claim before io.Folder.rename(_, _, _, _, _) {
     last io.File.stat returned version and version != old @last_used
   }
 
-  claim not io.rename returned _
+  claim not io.Folder.rename returned _
     or (@used_at == now and last io.File.stat returned version and @last_used == version)
 
+  // It's sent only to the folder that's locked.
+  claim before send_limits(target, _) {
+    any open_if_locked returned locked { identical(target, locked) }
+  }
+
   // The held file changes with each decision, and only then.
-  claim (HeldReading.hold called) == (io.rename returned _)
+  claim (HeldReading.hold called) == (io.Folder.rename returned _)
 
   // What's sent is the decision on what was read, and a decision that isn't sent changes nothing.
   claim after watt_lines.parse_reading(_, _) returned _ { send_limits called }
-  claim before io.rename(from, to, _) {
-    last io.stage(path, _, draft, _) returned _ and from == draft and to == path
+  claim before io.Folder.rename(_, from, to, _, _) {
+    last io.Folder.stage(_, _, _, draft, _, _, _) returned _ and from == draft and to == "limits"
   }
 
-  claim not io.rename returned _
-    or (last io.stage(_, sent, _, _) returned _
+  claim not io.Folder.rename returned _
+    or (last io.Folder.stage(_, _, sent, _, _, _, _) returned _
       and sent == watt_lines.format_limits(app.rack).bytes)
-  claim not io.rename returned _
+  claim not io.Folder.rename returned _
     or (last watt_lines.parse_reading returned reading
       and app.has_decided_on(reading, (old app).rack))
-  claim io.rename returned _
+  claim io.Folder.rename returned _
     or (self == old self
       and app.rack == (old app).rack
       and app.decision == (old app).decision
@@ -296,6 +330,9 @@ fn Feed.use_new_reading(edit self, folder: Path, edit app: App, now: Duration) {
   file = io.open(path)
   version = file.stat()
   if version == @last_used { return }
+
+  // This comes after the file is opened, so that a reading from a new folder isn't used.
+  locked = open_if_locked(folder)
   text = file.read_all().utf8_lossy()
 
   // A file that's being rewritten in place is empty for a moment.
@@ -304,22 +341,28 @@ fn Feed.use_new_reading(edit self, folder: Path, edit app: App, now: Duration) {
   // The decision counts exactly when it's sent, so the next one starts from what the collector has.
   var next = copy app
   next.take_reports(watt_lines.parse_reading(text, app.rack))
-  send_limits(folder, next.rack)
+  send_limits(locked, next.rack)
   app = next
   (@last_used, @used_at) = (version, now)
   HeldReading.hold(take file)
 
-  io.sync(folder) catch e {
+  locked.sync() catch e {
     app.add_warning("A power cut may undo the latest limits: {e}")
   }
 }
 
 // Replaces the file `limits`, and leaves the folder to be synced. If this fails, the file is as it
-// was. That isn't so of io.save, whose last sync can fail once the new file is in place.
-fn send_limits(folder: Path, rack: Rack) {
-  path: Path = "{folder}/limits"
-  draft: Path = "{folder}/.limits.draft"
-  io.remove(draft, durable: false)
-  io.stage(path, watt_lines.format_limits(rack), at: draft)
-  io.rename(draft, path, durable: false)
+// was. That isn't so of a save, whose last sync can fail once the new file is in place.
+fn send_limits(folder: io.Folder, rack: Rack) {
+  claim before io.Folder.rename(target, _, _, _, into) {
+    identical(target, folder) and into is none
+  }
+
+  draft = ".limits.draft"
+  folder.remove(draft, durable: false)
+
+  // The draft gets the permissions of the file that it replaces. Asking for a link's would fail.
+  model = if folder.stat("limits")?.kind == :link { draft } else { "limits" }
+  folder.stage(model, watt_lines.format_limits(rack), at: draft)
+  folder.rename(draft, "limits", durable: false)
 }

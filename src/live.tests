@@ -10,10 +10,14 @@ const overloaded = "a 400\nb 400\nc 400\n"
 
 type Arbiter { app: App, feed: Feed }
 
+// This takes the lock from any earlier arbiter, as if that had been killed.
 fn started() -> Arbiter {
-  io.make_folders("live")
+  HeldLock.release()
+  folder = io.Folder.open_or_create("live")
   var lab = rack_of(["a", "b", "c"])
-  feed = start("live", edit lab)
+  lock = folder.lock(0s)
+  feed = start(folder, "live", edit lab)
+  HeldLock.hold(take lock, folder.stat() else panic("it's open"))
   Arbiter { app: App.new(lab), feed }
 }
 
@@ -269,6 +273,23 @@ test "a limits file that's a link is refused" {
   io.save("live/applied", "c 200\n")
   file_details.make_symlink("applied", "live/limits")
   expect started() fails io.Error { reason: :link, .. }
+}
+
+test "a link that takes the place of the limits later is replaced by the next decision" {
+  var arbiter = started()
+  io.rename("live/limits", "live/applied")
+  file_details.make_symlink(each("applied", "missing"), "live/limits")
+  arbiter.receive(overloaded)
+  expect saved() == "a 400\nb 400\nc 350\n"
+  expect io.read_text("live/applied") == "a 400\nb 400\nc 400\n"
+}
+
+test "the limits keep their permissions" {
+  var arbiter = started()
+  file_details.chmod("live/limits", 0o640)
+  arbiter.receive(overloaded)
+  expect saved() == "a 400\nb 400\nc 350\n"
+  expect file_details.metadata("live/limits", false)?.mode == 0o640
 }
 
 type Calls = Int where 0 <= it <= 30
@@ -530,7 +551,7 @@ test "a device with no saved line keeps its place, and the rest are in their sav
   io.make_folders("live")
   io.save("live/limits", listed.map(name => " {name} {200 + name.size}{line_end}").join(""))
   var lab = rack_of(Server.all.map(server => server.name))
-  _ = start("live", edit lab, keeps_order: true)
+  _ = LockedFolder.open("live", edit lab, keeps_order: true)
 
   var left = copy listed, expected = ""
   for server in Server.all {

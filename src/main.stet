@@ -15,12 +15,20 @@ import ./rack_file
 import ./simulation { Simulation }
 import ./view
 
-// Nothing is written by its path, which may lead to another folder at any moment. It goes through
-// an open folder, and src/live.stet claims which.
+// Nothing is written by its path, which may lead to another folder at any moment.
 claim never uses files except [
-  files.read, io.Folder.open_to_edit, io.Folder.lock, io.Folder.save, io.Folder.remove,
-  io.Folder.stage, io.Folder.rename, io.Folder.sync,
+  files.read,
+  io.Folder.open_to_edit,
+  io.Folder.lock,
+  io.Folder.save,
+  io.Folder.remove,
+  io.Folder.stage,
+  io.Folder.rename,
+  io.Folder.sync,
 ]
+
+// A folder is opened for writing only where it's locked, or checked against the lock.
+claim never uses io.Folder.open_to_edit except [live.LockedFolder.open, live.open_if_locked]
 
 // Keeps the rack that the JSON file RACK describes under its power cap.
 data Options {
