@@ -855,3 +855,14 @@ test "whenever a folder is swapped in, its saved limits are the ones that stay" 
     }
   })
 }
+
+test "the status says who waits while devices report over their limits" {
+  on_stepped_rack(saved_limits: "gpu7 490\nstorage 300\n", scene: () => {
+    arbiter = start_live("--rebalance")
+    send("gpu7 502\nstorage 312\n")
+    expect saved() == "gpu7 490\nstorage 300\n"
+    expect shows(arbiter, "86 W spare, gpu7 waits: devices report over their limits")
+    send("gpu7 490\nstorage 300\n")
+    expect saved() == "gpu7 570\nstorage 300\n" and not shows(arbiter, "waits")
+  })
+}
