@@ -494,3 +494,42 @@ test "on a narrow screen, the settings give way to the title" {
   frame = session.render((edit provider) => with ui.View = edit provider { show(edit app, title) })
   expect frame.text().contains(title)
 }
+
+// A device has been throttled by some steps, and its meter reads some watts over its limit.
+type StepsDown = Int where 0 <= it <= 6
+type MeterError = Int where -20 <= it <= 40
+data Metered { steps: StepsDown, error: MeterError }
+type Spare = Int where -10 <= it <= 110
+
+test "whenever room could be made for a device, the status names it, and says if none is made" (
+  devices: [Metered; 3],
+  spare: Spare,
+  rebalances: Bool,
+  has_stray_line: Bool,
+) {
+  letters = ["a", "b", "c"]
+  allowed = devices.map(device => 400 - 50 * device.steps)
+  draws = List.filled_by(3, at => allowed[at] + devices[at].error)
+  var three = rack_of(letters, cap: draws.sum() + spare, rebalances: rebalances)
+  three.resume(allowed.map(limit => some(rack.Watts(limit))))
+  lines = List.filled_by(3, at => "{letters[at]} {draws[at]}\n").join("")
+  var app = after_reading(App.new(three), if has_stray_line { "{lines}z N/A\n" } else { lines })
+  status = screen(edit app).lines()[1].cut_text(" W ").1 else panic("it follows the total")
+
+  waiting = [0, 1].first_where(at => {
+    allowed[at] < 400
+      and draws[at] * 100 >= allowed[at] * 95
+      and [1, 2].any(lower => lower > at and min(draws[lower], allowed[lower]) > 100)
+  })
+
+  if waiting is some(at) and rebalances and not has_stray_line and 0 <= spare <= 100 {
+    expect status
+      == if limits(app.rack) == allowed {
+        "{spare} W spare, {letters[at]} waits: devices report over their limits"
+      } else {
+        "{spare} W spare, making room for {letters[at]}"
+      }
+  } else {
+    expect not status.contains("waits") and not status.contains("making room")
+  }
+}
