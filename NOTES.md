@@ -54,7 +54,7 @@ None.
 With `--rebalance`:
 - A device is waiting if it's throttled and reports at least 95% of its limit. One that's left out never waits, though it can give up power.
 - With a headroom from 0 to the margin, the lowest-priority device with power to give up is throttled if one above it is waiting. The status names the highest that's waiting.
-- No room is made if the headroom would exceed the margin once every device that's over its limit came down to it.
+- No room is made if the headroom would exceed the margin once every device that's over its limit came down to it. If that alone stops it, the status says that the highest waiting device "waits". While power is held back, it says "holding" instead.
 - If no device below the highest throttled one has power to give up, a release needs a headroom of more than the margin plus that throttled device's step.
 
 With `--rebalance` and `--live`:

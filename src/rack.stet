@@ -89,6 +89,8 @@ pub type Decision =
   // A throttle under the cap. The device that it's for goes by name, since that's still shown
   // after a move.
   | make_room(at: Size, waiting: Text)
+  // Nothing moves, though room would be made for that device if none were over its limit.
+  | stall(waiting: Text)
   | release(Size)
   // The rack is over its cap, and no device has anything left to give up.
   | exhausted
@@ -249,16 +251,21 @@ pub fn Rack.arbitrate(
   }
 
   // Under the cap, it's throttled only to make room for a device above it that's waiting.
-  claim (result is :make_room(_, _))
+  claim (result is :make_room(_, _) | :stall(_))
     == (@policy.rebalances
       and not holds_back
       and 0 <= spare <= @policy.margin
-      and @policy.cap - total_within_limits(before, draws) - unlisted <= @policy.margin
       and any at in 0..before.size {
         waits(before[at], reports[at]) and can_give_up_below(before, draws, at)
       })
 
-  claim if result is :make_room(_, name) {
+  // That stalls if the headroom would exceed the margin once every device kept to its limit.
+  claim if result is :make_room(_, _) | :stall(_) {
+    (result is :stall(_))
+      == (@policy.cap - total_within_limits(before, draws) - unlisted > @policy.margin)
+  }
+
+  claim if result is :make_room(_, name) | :stall(name) {
     any at in 0..before.size {
       before[at].name == name
         and waits(before[at], reports[at])
@@ -336,11 +343,14 @@ fn Rack.lowest_with_room(self) -> Size? { @devices.find_last_where(device => dev
 fn Rack.decide_on_room(self, reports: [Watts?], headroom: i128) -> Decision {
   // A draw over its limit may come from a late or stuck reading, which mustn't drain the rack.
   excess = @devices.sum(device => max(device.draw - device.limit, 0))
-  if headroom + excess > @policy.margin { return :hold }
+  is_stalled = headroom + excess > @policy.margin
 
   lowest = @lowest_with_room() else return :hold
   for at in 0..lowest {
-    if @devices[at].is_waiting(reports[at]) { return :make_room(lowest, @devices[at].name) }
+    if @devices[at].is_waiting(reports[at]) {
+      name = @devices[at].name
+      return if is_stalled { :stall(name) } else { :make_room(lowest, name) }
+    }
   }
 
   :hold
@@ -360,7 +370,7 @@ fn Rack.apply(edit self, decision: Decision) {
   match decision {
     :throttle(at) | :make_room(at, _) => @devices[at].step_down(@policy)
     :release(at) => @devices[at].step_up(@policy)
-    :hold | :exhausted => {}
+    :hold | :stall(_) | :exhausted => {}
   }
 }
 

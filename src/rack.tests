@@ -119,7 +119,7 @@ test "room comes from the lowest device that has any, and never from one above" 
 
 test "every draw that's over its limit counts against making room" {
   var rack = rebalancing([300, 300, 300])
-  expect rack.arbitrate([330, 330, 299]) == :hold
+  expect rack.arbitrate([330, 330, 299]) == :stall("a") and limits(rack) == [300, 300, 300]
   expect rack.arbitrate([330, 330, 300]) == :make_room(2, "a")
 }
 

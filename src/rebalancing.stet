@@ -79,13 +79,13 @@ fn rebalance(
       and (device.limit <= before.devices[at].limit or spare_under(rack, habits, unlisted) >= 0)
   }
 
-  claim if result is :hold | :exhausted {
+  claim if result is :hold | :stall(_) | :exhausted {
     have_same_limits(rack, before)
   } else {
     0 <= watts_left(rack, start).sum() < watts_left(before, start).sum()
   }
 
-  claim if result is :hold | :exhausted and keep_to_limits(habits) and not holds_back {
+  claim if result is :hold | :stall(_) | :exhausted and keep_to_limits(habits) and not holds_back {
     is_fair(rack, habits)
   }
 
@@ -117,7 +117,7 @@ fn rebalance(
     next == draws.with_item_at(at, next[at])
   }
 
-  prove if made is :hold | :exhausted { next == draws }
+  prove if made is :hold | :stall(_) | :exhausted { next == draws }
   prove if made is :throttle(at) | :make_room(at, _) { draws[at] - step <= next[at] <= draws[at] }
   prove if made is :release(at) { draws[at] <= next[at] <= draws[at] + step }
   spec left = watts_left(rack, start)
@@ -176,7 +176,7 @@ pub fn comes_to_rest(start: Rack, habits: [Habit], unlisted: TotalWatts, holds_b
     invariant is_on_course(rack, start, habits, unlisted)
     decreases watts_left(rack, start).sum()
 
-    if rebalance(edit rack, start, habits, unlisted, holds_back) is :hold | :exhausted {
+    if rebalance(edit rack, start, habits, unlisted, holds_back) is :hold | :stall(_) | :exhausted {
       return rack
     }
   }
@@ -193,11 +193,15 @@ pub fn stays_at_rest(
   claim result
 
   spec before = rack
-  if rack.arbitrate(reports_under(rack, habits), unlisted, holds_back) is not :hold | :exhausted {
+  if rack.arbitrate(reports_under(rack, habits), unlisted, holds_back) is not :hold
+      | :stall(_)
+      | :exhausted {
     return true
   }
 
   prove reports_under(rack, habits) == reports_under(before, habits)
   prove rack.counted(reports_under(rack, habits)) == before.counted(reports_under(before, habits))
-  rack.arbitrate(reports_under(rack, habits), unlisted, holds_back) is :hold | :exhausted
+  rack.arbitrate(reports_under(rack, habits), unlisted, holds_back) is :hold
+    | :stall(_)
+    | :exhausted
 }

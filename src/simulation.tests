@@ -12,7 +12,7 @@ test "simulated devices obey their limits, and the example is both throttled and
     match lab.arbitrate(all_reported(draws)) {
       :throttle(_) | :make_room(_, _) => throttles += 1
       :release(_) => releases += 1
-      :hold | :exhausted => {}
+      :hold | :stall(_) | :exhausted => {}
     }
   }
 

@@ -157,7 +157,7 @@ proof fn one_step_fewer(room: Int, step: Int) {
 spec fn step_taken(rack: Rack, decision: Decision) -> Int {
   match decision {
     :throttle(at) | :make_room(at, _) | :release(at) => step_of(rack.devices[at], rack.policy)
-    :hold | :exhausted => 0
+    :hold | :stall(_) | :exhausted => 0
   }
 }
 
@@ -225,7 +225,7 @@ fn take_steady_reports(edit app: App, habits: [Habit], rest: Rest) {
   }
 
   spec step = step_taken(start, made)
-  prove if made is :hold | :exhausted { next == draws }
+  prove if made is :hold | :stall(_) | :exhausted { next == draws }
   prove if made is :throttle(at) | :make_room(at, _) { draws[at] - step <= next[at] <= draws[at] }
   prove if made is :release(at) { draws[at] <= next[at] <= draws[at] + step }
 

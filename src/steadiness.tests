@@ -23,7 +23,7 @@ fn largest_step(loads: [Load], step: Small) -> Int {
 fn settle(edit rack: Rack, demands: [Watts], unlisted: TotalWatts = 0) -> Decision {
   for _ in 0..=rack.devices.sum(device => device.maximum - device.minimum) {
     decision = rack.arbitrate(all_reported(draws_under(rack, demands)), unlisted)
-    if decision is :hold | :exhausted { return decision }
+    if decision is :hold | :stall(_) | :exhausted { return decision }
   }
 
   panic("it never settled")
@@ -143,7 +143,7 @@ test "when rebalancing, each limit moves one way, and none is left waiting above
   while holds <= lag {
     on_the_way.push(reports_under(rack, habits))
     decision = rack.arbitrate(on_the_way.remove(0))
-    holds = if decision is :hold | :exhausted { holds + 1 } else { 0 }
+    holds = if decision is :hold | :stall(_) | :exhausted { holds + 1 } else { 0 }
     for at, device in rack.devices {
       if seen[at].last() != device.limit { seen[at].push(device.limit) }
       expect seen[at].is_sorted() or seen[at].reversed().is_sorted()

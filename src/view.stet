@@ -100,8 +100,8 @@ fn summary(app: App, title: Str) {
     total = if app.decision is none { "?" } else { "{app.rack.total()}" }
     ui.label("{total} of {policy.cap} W", style: Style { ..style, bold: true })
 
-    // This status has a name in it, which mustn't be cut short.
-    if app.decision is some(:make_room(_, _)) {
+    // These statuses have a name in them, which mustn't be cut short.
+    if app.decision is some(:make_room(_, _) | :stall(_)) {
       ui.column(width: :fill, () => ui.text(status, style: style))
     } else {
       ui.label(status, style: style)
@@ -116,6 +116,9 @@ fn rack_status(app: App) -> (Text, Style) {
     :exhausted => ("OVER by {-headroom} W, and nothing is left to throttle", alarm)
     :throttle(_) => ("OVER by {-headroom} W, throttling", alarm)
     :make_room(_, waiting) => ("{headroom} W spare, making room for {waiting}", caution)
+    :stall(waiting) => {
+      ("{headroom} W spare, {waiting} waits: devices report over their limits", caution)
+    }
     :release(_) => ("{headroom} W spare, releasing", good)
     :hold if app.rack.devices.any(device => device.is_throttled()) => {
       ("{headroom} W spare, holding", caution)

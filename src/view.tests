@@ -175,6 +175,17 @@ test "a long name in the status wraps" {
   expect summary.contains("700 of 700 W") and summary.replace("\n", "").contains(name)
 }
 
+test "a stall is yellow, and its status is whole even with a long name or after a move" {
+  name = "{"n".repeat(each(3, 30, 150))}7"
+  var two = rack_of([name, "storage"], cap: 820, rebalances: true)
+  two.resume([300, 400])
+  var app = App.new(two)
+  app.take_reading([312, 412])
+  summary = screen(edit app, each("", shift_down)).cut_text("─").0.words().list().join("")
+  expect summary.ends_with("96Wspare,{name}waits:devicesreportovertheirlimits")
+  expect color_of(edit app, "96 W spare") == :yellow
+}
+
 test "a long warning wraps, and leaves room for the table" {
   var app = lab()
   app.warning = "{"word ".repeat(20)}cause {"word ".repeat(900)}"
