@@ -7,7 +7,15 @@ import tasks
 import extra/tui
 
 const example: [u8] = embed "../examples/lab.json"
+const readme_rack = `
+  {"cap": 900, "step": 50, "margin": 100, "devices": [
+    {"name": "storage", "minimum": 100, "maximum": 300},
+    {"name": "gpu7", "minimum": 150, "maximum": 700, "step": 80}]}
+  `
+
 const shift_up = "\x1b[1;2A"
+const ctrl_d = "\x04"
+const ctrl_l = "\x0c"
 const ctrl_q = "\x11"
 
 // `screen` is a terminal emulator, on which the program's output is played.
@@ -165,6 +173,23 @@ fn limits_as_named_pipe(program: system.Setting) {
   if not refused.error.contains("blocked/limits") { panic("it didn't refuse the pipe") }
 }
 
+// Each Ctrl-L draws the whole screen again, and nothing reads it, so the terminal fills up.
+fn stalled_terminal(program: system.Setting) {
+  io.save("readme.json", readme_rack)
+  io.make_folders("stalled")
+  var arbiter = start("{program} readme.json --live stalled --rebalance --every 5s")
+  arbiter.wait_for("waiting for a reading")
+  arbiter.press(ctrl_d, "reordered")
+  terminal = Exec.stream(arbiter.child, :input) else panic("it has no terminal")
+  for _ in 0..100 {
+    terminal.add(ctrl_l.bytes)
+    _ = tasks.sleep(10ms)
+  }
+
+  _ = exec.stop(arbiter.child, :term, 30s)
+  if io.read_text("stalled/limits") != "gpu7 700\nstorage 300\n" { panic("the move was lost") }
+}
+
 fn main() {
   program = settings.text("PROGRAM") else panic("PROGRAM isn't set")
   simulated_lab(program)
@@ -174,4 +199,5 @@ fn main() {
   large_bad_reading(program)
   readings_as_named_pipe(program)
   limits_as_named_pipe(program)
+  stalled_terminal(program)
 }
