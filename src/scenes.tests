@@ -866,3 +866,30 @@ test "the status says who waits while devices report over their limits" {
     expect saved() == "gpu7 570\nstorage 300\n" and not shows(arbiter, "waits")
   })
 }
+
+type Action = raise | lower | select_last | busy_reading | time_for_a_look
+type Actions = List<Action> where it.size <= 6
+
+// A kill stands for any end at which the program gets no last turn.
+test "the order on the screen is the one that's saved, however the program ends" (
+  actions: Actions,
+) {
+  on_stepped_rack(() => {
+    arbiter = start_live("--rebalance --every 5s")
+    for action in actions {
+      match action {
+        :raise => arbiter.type_text(shift_up)
+        :lower => arbiter.type_text(shift_down)
+        :select_last => arbiter.type_text("{shown_limits(arbiter).lines()[1].cut(' ').0}\r")
+        :busy_reading => write_file("live/readings", saved())
+        :time_for_a_look => wait(5s)
+      }
+
+      wait(100ms)
+    }
+
+    shown = shown_limits(arbiter)
+    arbiter.signal(:kill)
+    expect arbiter.wait_for_exit(1s) is not none and saved() == shown
+  })
+}
