@@ -59,6 +59,7 @@ With `--rebalance`:
 
 With `--rebalance` and `--live`:
 - The order of the lines in `limits` is the saved order, whichever run wrote them. At a start, a device with no line keeps its place number from the rack file, and the rest fill the other places in their saved order. A folder that's made anew leaves the order alone.
-- A move is written to `limits`, with the same watts, at the next look, or as the program ends if that's sooner. That goes for Ctrl-C and a signal such as SIGTERM too.
-- If that write or its sync fails, the move stands and it's tried again at each look. Its warning is apart from the others, and goes once it's written. If the last try fails, the program says so on standard error, and its exit code is the same.
+- A move is written to `limits`, with the same watts, before the screen shows it. So each move waits for the disk.
+- If that write or its sync fails, the move stands and it's tried again at each look, at the next move and as the program ends, even by Ctrl-C or a signal such as SIGTERM. Its warning is apart from the others, and goes once it's written. If the last try fails, the program says so on standard error, and its exit code is the same.
+- If the terminal has stopped taking output, a signal takes up to 12 s to end the program, and there's no such last try.
 - The title says "reordered" while the order differs from the rack file's.

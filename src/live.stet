@@ -93,8 +93,8 @@ pub fn LockedFolder.open(path: Path, edit rack: Rack, keeps_order: Bool = false)
   }
 }
 
-// Saves any move, and then looks for a reading, once it's sure of the lock. `now` is the time since
-// the screen appeared.
+// Saves any unsaved move, and then looks for a reading, once it's sure of the lock. `now` is the
+// time since the screen appeared.
 pub fn LockedFolder.poll(edit self, edit app: App, now: Duration) {
   claim before Feed.poll(_, _, _, _) {
     last LockedFolder.is_still_locked returned true or LockedFolder.open returned _

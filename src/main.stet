@@ -86,7 +86,15 @@ fn show(edit state: State, interval: Duration) {
     }
   }
 
+  place = state.app.selected
+  name = state.app.rack.devices[place].name
   view.show(edit state.app, title(state))
+
+  // A move leaves another device in that place. It's saved before it's drawn, since a terminal that
+  // stops taking output can keep the program from ever getting past the screen.
+  if state.app.rack.devices[place].name != name and edit state.source is :live(folder) {
+    folder.save_order(edit state.app)
+  }
 
   // Left to the screen, Ctrl-Z would suspend the program, and nothing would protect the rack.
   if state.source is :live(_) { ui.intercept_keys(event => event is :key(:char('z'), :ctrl)) }
@@ -102,7 +110,7 @@ fn run_on_screen(take state: State, interval: Duration) -> ui.Ending {
     fail Failure { message: "can't use the terminal: {e}" }
   }
 
-  // There's no next look to save a last move.
+  // There's no next look to try again with a move that couldn't be saved.
   if edit state.source is :live(folder) {
     folder.save_order(edit state.app)
     if not state.app.order_warning.is_empty() {

@@ -501,7 +501,7 @@ fn on_new_readme_rack(scene: fn()) {
   scenarios.run(main.main, autostart: false, files: files, scene)
 }
 
-test "a move is saved by Ctrl-Q or the next look, and the title says while the order differs" {
+test "a move is saved, and the title says while the order differs" {
   on_new_readme_rack(() => {
     first = start_live("--rebalance --every 60s")
     expect not shows(first, "reordered")
@@ -519,11 +519,14 @@ test "a move is saved by Ctrl-Q or the next look, and the title says while the o
   })
 }
 
-test "a move is saved after Ctrl-C or a signal too" {
-  is_signal = each(false, true)
+test "a move is saved after Ctrl-C or a signal too, even if its first write failed" {
+  (is_signal, is_full) = (each(false, true), each(false, true))
   on_new_readme_rack(() => {
     arbiter = start_live("--rebalance --every 60s")
+    if is_full { main_host().set_disk_fault(:full) }
     raise_gpu7(arbiter)
+    expect shows(arbiter, "The new order isn't saved") == is_full
+    main_host().set_disk_fault(:ok)
     if is_signal { arbiter.signal(:term) } else { arbiter.type_text(ctrl_c) }
     expect arbiter.wait_for_exit(1s) == if is_signal { 143 } else { 130 }
     expect saved() == "gpu7 700\nstorage 300\n"
@@ -560,7 +563,7 @@ test "a move isn't written to a folder that another arbiter holds, at a look or 
   })
 }
 
-test "Ctrl-Q saves a move in a folder that has been made anew, with the limits that it holds" {
+test "a move is saved in a folder that has been made anew, with the limits that it holds" {
   on_new_readme_rack(() => {
     arbiter = start_live("--rebalance --every 60s")
     make_folder_anew()
