@@ -43,7 +43,7 @@ None.
 - After a reading that's refused whole, the limits hold, with a warning, as they do after 10 s with no new reading.
 - A line that's bad only now and then isn't a steady load, and can make a limit flap. With storage at 100 W of its 300, `storage N/A` throttles gpu7, the next `storage 100` releases it, and so on.
 - Tabs and a CR around a skipped line don't count, any more than spaces. But only a space can follow a device's name, so `storage`, a tab and `280` holds power back.
-- "Holding power back" is shown for every decision on such a reading, even a throttle, and above the warning of the first skipped line, which may be an earlier one.
+- "Holding power back" is shown with any decision on a reading that holds power back, even a throttle. It's above the warning of the first skipped line, which may be an earlier one.
 - In a reading, all that comes before a line's last space is the name, however odd. So `gpu7 690 5` is 5 W for a server that isn't in the rack.
 - Each part of a warning gets two rows at most. Names that aren't in the rack are listed once each, shortest first, with control characters shown as �.
 - The 10 s are checked at each look for a reading, so with a long `--every` that warning comes later. A warning about the files stays until the next reading is used, or another warning replaces it. A failed sync adds to a reading's warning instead.

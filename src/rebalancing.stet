@@ -193,15 +193,10 @@ pub fn stays_at_rest(
   claim result
 
   spec before = rack
-  if rack.arbitrate(reports_under(rack, habits), unlisted, holds_back) is not :hold
-      | :stall(_)
-      | :exhausted {
-    return true
-  }
-
+  first = rack.arbitrate(reports_under(rack, habits), unlisted, holds_back)
+  if first is not :hold | :stall(_) | :exhausted { return true }
   prove reports_under(rack, habits) == reports_under(before, habits)
   prove rack.counted(reports_under(rack, habits)) == before.counted(reports_under(before, habits))
-  rack.arbitrate(reports_under(rack, habits), unlisted, holds_back) is :hold
-    | :stall(_)
-    | :exhausted
+  second = rack.arbitrate(reports_under(rack, habits), unlisted, holds_back)
+  second is :hold | :stall(_) | :exhausted
 }
