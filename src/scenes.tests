@@ -10,43 +10,70 @@ import ./main
 
 with scenarios
 
-const small_rack = `
+// storage (100 to 300 W) is above gpu7 (150 to 700 W, with its own step of 80 W).
+const readme_rack: Str = embed "../examples/rack.json"
+const lab_rack: Str = embed "../examples/lab.json"
+
+// This is README.md's rack, except that gpu7 moves by the rack's step.
+const stepless_rack = `
+  {"cap": 900, "step": 50, "margin": 100, "devices": [
+    {"name": "storage", "minimum": 100, "maximum": 300},
+    {"name": "gpu7", "minimum": 150, "maximum": 700}]}
+  `
+
+const three_device_rack = `
   {"cap": 1000, "step": 50, "margin": 100, "devices": [
     {"name": "storage", "minimum": 100, "maximum": 400},
     {"name": "gpu1", "minimum": 100, "maximum": 400},
     {"name": "gpu7", "minimum": 100, "maximum": 400}]}
   `
 
-const readme_rack = `
-  {"cap": 900, "step": 50, "margin": 100, "devices": [
-    {"name": "storage", "minimum": 100, "maximum": 300},
-    {"name": "gpu7", "minimum": 150, "maximum": 700}]}
-  `
-
-const lab_rack: [u8] = embed "../examples/lab.json"
-
+// These serve as readings or as limits. The first is for the rack of three devices.
 const overloaded = "storage 400\ngpu1 400\ngpu7 400\n"
+const both_at_300 = "storage 300\ngpu7 300\n"
+const promoted = "gpu7 600\nstorage 300\n"
+
 const shift_up = "\x1b[1;2A"
+const shift_down = "\x1b[1;2B"
 const ctrl_c = "\x03"
 const ctrl_q = "\x11"
 const ctrl_z = "\x1a"
 
-// The folder has a reading left over from before the start.
-fn on_machine(scene: fn()) {
-  files = [("rack.json", small_rack.bytes), ("live/readings", overloaded.bytes)]
-  scenarios.run(main.main, autostart: false, files: files, scene)
+// Plays a scene on a machine that has rack.json and the folder `live`. That's empty, except for any
+// saved limits, and any reading that's left over from before the start.
+fn on_rack(rack: Str, saved_limits: Str? = none, old_reading: Str? = none, scene: fn()) {
+  scenarios.run(main.main, autostart: false, files: [("rack.json", rack.bytes)], () => {
+    main_host().edit_disk(disk => { disk.folders["live"] = true })
+    if saved_limits is some(limits) { write_file("live/limits", limits) }
+    if old_reading is some(readings) { write_file("live/readings", readings) }
+    scene()
+  })
 }
 
-fn on_readme_rack(scene: fn(), saved_limits: Str = "storage 300\ngpu7 700\n") {
-  files = [("rack.json", readme_rack.bytes), ("live/limits", saved_limits.bytes)]
-  scenarios.run(main.main, autostart: false, files: files, scene)
+// The operator
+
+// Runs the command, which may refuse to start.
+fn launch_live(options: Str = "") -> HostProcess {
+  start_command("rack.json --live live {options}", has_terminal: true)
 }
 
 fn start_live(options: Str = "") -> HostProcess {
-  arbiter = start_command("rack.json --live live {options}", has_terminal: true)
+  arbiter = launch_live(options)
   expect comes_to_show(arbiter, "waiting for a reading")
   arbiter
 }
+
+fn raise_gpu7(arbiter: HostProcess) {
+  arbiter.type_text("gpu7{shift_up}")
+  expect comes_to_show(arbiter, "1 gpu7")
+}
+
+fn quit(arbiter: HostProcess) {
+  arbiter.type_text(ctrl_q)
+  expect arbiter.wait_for_exit(1s) == 0
+}
+
+// The screen
 
 fn screen(arbiter: HostProcess) -> Text {
   var pane = tui.Pane.new(80, 24, 0)
@@ -60,9 +87,29 @@ fn comes_to_show(arbiter: HostProcess, text: Str) -> Bool {
   becomes_true(1s, () => shows(arbiter, text))
 }
 
-// In a scene, a suspended program soon resumes by itself. The lasting sign is that it left the
-// full screen.
-fn has_let_go(arbiter: HostProcess) -> Bool { arbiter.terminal_output().contains("\x1b[?1049l") }
+// Returns the rows between the total and the rule above the table.
+fn warning(arbiter: HostProcess) -> List<Text> {
+  rows = screen(arbiter).lines().map(row => "{row.trim()}")
+  copy rows[2..rows.find_where(row => row.starts_with("─")) else panic("there's a rule")]
+}
+
+// Returns what the table has under this heading, from the top down.
+fn column(arbiter: HostProcess, heading: Str) -> List<Text> {
+  rows = screen(arbiter).lines().map(row => row.words().map(word => "{word}"))
+  top = rows.find_where(row => row.has("Device")) else panic("there's a table")
+  at = rows[top].find(heading) else panic("it has that column")
+  rows[top + 1..].filter(row => row.first()?.to_int() is not none).map(row => row[at])
+}
+
+// Returns the limits that the table shows, as they'd be saved.
+fn shown_limits(arbiter: HostProcess) -> Text {
+  (names, limits) = (column(arbiter, "Device"), column(arbiter, "Limit"))
+  List.filled_by(names.size, at => "{names[at]} {limits[at]}\n").join("")
+}
+
+// The collector
+
+fn saved() -> Text { read_file("live/limits") else panic("there are limits") }
 
 // Replaces the readings, and waits for the next look.
 fn send(readings: Str) {
@@ -70,15 +117,41 @@ fn send(readings: Str) {
   wait(300ms)
 }
 
+// Every device reports its limit.
+fn send_busy() { send(saved()) }
+
+// Sends busy readings until one moves nothing, and returns how many came before it.
+fn count_busy_moves() -> Int {
+  for moves in 0..100 {
+    before = saved()
+    send_busy()
+    if saved() == before { return moves }
+  }
+
+  panic("it never came to rest")
+}
+
+// A collector may start with a new folder when it restarts.
+fn make_folder_anew(old_name: Path = "old") {
+  main_host().edit_disk(disk => {
+    with Fs = edit disk { expect Fs.rename(:path("live"), :path(old_name)) is :done }
+    disk.folders["live"] = true
+  })
+}
+
+// In a scene, a suspended program soon resumes by itself. The lasting sign is that it left the
+// full screen.
+fn has_let_go(arbiter: HostProcess) -> Bool { arbiter.terminal_output().contains("\x1b[?1049l") }
+
 test "the warning comes 10 s after the start or the last reading, and goes with the next" {
-  on_machine(() => {
+  on_rack(three_device_rack, old_reading: overloaded, () => {
     arbiter = start_live()
     for limit in [400, 350] {
       wait(9s)
       expect not shows(arbiter, "Not arbitrating")
       wait(1.5s)
       expect shows(arbiter, "Not arbitrating: no new reading for 10 s")
-      expect read_file("live/limits") == "storage 400\ngpu1 400\ngpu7 {limit}\n"
+      expect saved() == "storage 400\ngpu1 400\ngpu7 {limit}\n"
       write_file("live/readings", overloaded)
       expect comes_to_show(arbiter, "from {limit} to {limit - 50} W")
       expect not shows(arbiter, "Not arbitrating")
@@ -87,7 +160,7 @@ test "the warning comes 10 s after the start or the last reading, and goes with 
 }
 
 test "a name can be typed, and its device moved, while live readings come" {
-  on_machine(() => {
+  on_rack(three_device_rack, old_reading: overloaded, () => {
     arbiter = start_live()
     arbiter.type_text("gp")
     expect comes_to_show(arbiter, "Find: gp ")
@@ -101,13 +174,13 @@ test "a name can be typed, and its device moved, while live readings come" {
     expect comes_to_show(arbiter, "900 of 1000 W")
     write_file("live/readings", "storage 600\ngpu1 400\ngpu7 100\n")
     expect comes_to_show(arbiter, "throttled gpu1")
-    expect read_file("live/limits") == "storage 400\ngpu7 350\ngpu1 350\n"
-    expect read_file("rack.json") == small_rack
+    expect saved() == "storage 400\ngpu7 350\ngpu1 350\n"
+    expect read_file("rack.json") == three_device_rack
   })
 }
 
 test "a letter right after Esc starts a new search" {
-  on_machine(() => {
+  on_rack(three_device_rack, old_reading: overloaded, () => {
     arbiter = start_live()
     arbiter.type_text("gpu\x1bstor")
     expect comes_to_show(arbiter, "Find: stor ")
@@ -116,7 +189,7 @@ test "a letter right after Esc starts a new search" {
 
 test "it looks for a reading every 250 ms, or as often as it's told" {
   (option, interval) = each(("", 250ms), ("--every 2s", 2s))
-  on_machine(() => {
+  on_rack(three_device_rack, old_reading: overloaded, () => {
     arbiter = start_live(option)
     for _ in 0..50 {
       write_file("live/readings", overloaded)
@@ -124,42 +197,34 @@ test "it looks for a reading every 250 ms, or as often as it's told" {
     }
 
     // That was ten intervals, and each look took one step.
-    expect read_file("live/limits") == "storage 400\ngpu1 200\ngpu7 100\n"
+    expect saved() == "storage 400\ngpu1 200\ngpu7 100\n"
   })
 }
 
 test "a second arbiter is kept out until the first is gone, and then carries on from it" {
-  on_machine(() => {
+  on_rack(three_device_rack, old_reading: overloaded, () => {
     first = start_live()
     write_file("live/readings", overloaded)
     expect comes_to_show(first, "throttled gpu7")
-    second = start_command("rack.json --live live", has_terminal: true)
+    second = launch_live()
     expect second.wait_for_exit(1s) == 1
 
     first.signal(:kill)
     third = start_live()
-    expect read_file("live/limits") == "storage 400\ngpu1 400\ngpu7 350\n"
+    expect saved() == "storage 400\ngpu1 400\ngpu7 350\n"
     write_file("live/readings", overloaded)
     expect comes_to_show(third, "throttled gpu7 from 350 to 300 W")
   })
 }
 
-// A collector may start with a new folder when it restarts.
-fn make_folder_anew(old_name: Path = "old") {
-  main_host().edit_disk(disk => {
-    with Fs = edit disk { expect Fs.rename(:path("live"), :path(old_name)) is :done }
-    disk.folders["live"] = true
-  })
-}
-
 test "a second arbiter is kept out of a folder that has been made anew" {
-  on_machine(() => {
+  on_rack(three_device_rack, old_reading: overloaded, () => {
     first = start_live()
     make_folder_anew()
     wait(1s)
     write_file("live/readings", overloaded)
     expect comes_to_show(first, "throttled gpu7")
-    second = start_command("rack.json --live live", has_terminal: true)
+    second = launch_live()
     expect second.wait_for_exit(1s) == 1
   })
 }
@@ -168,13 +233,11 @@ type Event = start_one | kill_newest | new_folder | new_folder_and_start_one
 type Events = List<Event> where it.size <= 6
 
 test "whatever comes and goes, a reading is decided on by exactly one arbiter" (events: Events) {
-  on_machine(() => {
+  on_rack(three_device_rack, old_reading: overloaded, () => {
     var running: List<HostProcess> = [start_live()]
     for round, event in events {
       if event is :new_folder | :new_folder_and_start_one { make_folder_anew("./old{round}") }
-      if event is :start_one | :new_folder_and_start_one {
-        running.push(start_command("rack.json --live live", has_terminal: true))
-      }
+      if event is :start_one | :new_folder_and_start_one { running.push(launch_live()) }
 
       if event is :kill_newest and running.size > 1 and running.pop() is some(newest) {
         newest.signal(:kill)
@@ -192,7 +255,7 @@ test "whatever comes and goes, a reading is decided on by exactly one arbiter" (
 }
 
 test "Ctrl-Z does nothing to a live arbiter" {
-  on_readme_rack(() => {
+  on_rack(stepless_rack, () => {
     arbiter = start_live()
     arbiter.type_text("gpu")
     expect comes_to_show(arbiter, "Find: gpu   1 of 1")
@@ -200,7 +263,7 @@ test "Ctrl-Z does nothing to a live arbiter" {
     wait(1s)
     expect not has_let_go(arbiter)
     send("storage 280\ngpu7 690\n")
-    expect read_file("live/limits") == "storage 300\ngpu7 650\n"
+    expect saved() == "storage 300\ngpu7 650\n"
 
     // A match's rank is shown only while it's the selected device.
     expect shows(arbiter, "Find: gpu   1 of 1")
@@ -208,7 +271,7 @@ test "Ctrl-Z does nothing to a live arbiter" {
 }
 
 test "Ctrl-Z suspends a simulated load" {
-  on_readme_rack(() => {
+  on_rack(stepless_rack, () => {
     arbiter = start_command("rack.json", has_terminal: true)
     expect comes_to_show(arbiter, "simulated load") and not has_let_go(arbiter)
     arbiter.type_text(ctrl_z)
@@ -218,7 +281,7 @@ test "Ctrl-Z suspends a simulated load" {
 
 test "a live arbiter keeps deciding after any key but the two that quit" {
   prefix = each("", "gpu", "\x1b")
-  on_readme_rack(() => {
+  on_rack(stepless_rack, () => {
     arbiter = start_live()
     for code in 0..128 {
       key = "{Char(u8(code))}"
@@ -226,37 +289,26 @@ test "a live arbiter keeps deciding after any key but the two that quit" {
       arbiter.type_text("\r{prefix}{key}")
 
       // The readings take turns to throttle gpu7 and release it, wherever it is in the order.
-      is_throttled = read_file("live/limits")?.contains("gpu7 650") == true
+      is_throttled = saved().contains("gpu7 650")
       send(if is_throttled { "storage 100\ngpu7 150\n" } else { "storage 100\ngpu7 900\n" })
       expect not has_let_go(arbiter)
-      expect read_file("live/limits")?.contains("gpu7 650") == not is_throttled
+      expect saved().contains("gpu7 650") == not is_throttled
     }
   })
 }
 
 test "a new folder's limits are taken up, higher or lower, and the order stays" {
   is_raised = each(false, true)
-  on_readme_rack(saved_limits: "storage 300\ngpu7 500\n", scene: () => {
+  on_rack(stepless_rack, saved_limits: "storage 300\ngpu7 500\n", () => {
     arbiter = start_live()
-    if is_raised {
-      arbiter.type_text("gpu7{shift_up}")
-      expect comes_to_show(arbiter, "1 gpu7")
-    }
-
+    if is_raised { raise_gpu7(arbiter) }
     make_folder_anew()
     write_file("live/limits", "storage 200\ngpu7 600\n")
     wait(300ms)
     send("storage 200\ngpu7 600\n")
     expect shows(arbiter, "800 of 900 W") and not shows(arbiter, " from ")
-    expect read_file("live/limits")
-      == if is_raised { "gpu7 600\nstorage 200\n" } else { "storage 200\ngpu7 600\n" }
+    expect saved() == if is_raised { "gpu7 600\nstorage 200\n" } else { "storage 200\ngpu7 600\n" }
   })
-}
-
-// Returns the rows between the total and the rule above the table.
-fn warning(arbiter: HostProcess) -> List<Text> {
-  rows = screen(arbiter).lines().map(row => "{row.trim()}")
-  copy rows[2..rows.find_where(row => row.starts_with("─")) else panic("there's a rule")]
 }
 
 const skipped_line_1 = "Skipped line 1, the first that isn't a name, a space and whole watts"
@@ -264,89 +316,79 @@ const storage_left_out = "No reading, so counted at limit: storage"
 
 test "a failed sensor counts at its limit, with a warning that goes with the next clean reading" {
   watts = each("-1", "280.5", "N/A")
-  on_readme_rack(() => {
+  on_rack(stepless_rack, () => {
     arbiter = start_live()
     send("storage {watts}\ngpu7 690\n")
-    expect read_file("live/limits") == "storage 300\ngpu7 650\n"
+    expect saved() == "storage 300\ngpu7 650\n"
     expect shows(arbiter, "990 of 900 W") and warning(arbiter) == [skipped_line_1, storage_left_out]
     send("storage 200\ngpu7 650\n")
-    expect read_file("live/limits") == "storage 300\ngpu7 650\n"
+    expect saved() == "storage 300\ngpu7 650\n"
     expect shows(arbiter, "850 of 900 W") and warning(arbiter).is_empty()
   })
 }
 
 test "a device with two good lines counts at its limit" {
-  on_readme_rack(() => {
+  on_rack(stepless_rack, () => {
     arbiter = start_live()
     send("storage 100\nstorage 120\ngpu7 690\n")
-    expect read_file("live/limits") == "storage 300\ngpu7 650\n"
+    expect saved() == "storage 300\ngpu7 650\n"
     expect shows(arbiter, "990 of 900 W") and warning(arbiter) == [storage_left_out]
   })
 }
 
 test "a device's bad line doesn't spoil its good one" {
-  on_readme_rack(() => {
+  on_rack(stepless_rack, () => {
     arbiter = start_live()
     send("storage N/A\nstorage 120\ngpu7 690\n")
     expect shows(arbiter, "810 of 900 W") and warning(arbiter) == [skipped_line_1]
-    expect read_file("live/limits") == "storage 300\ngpu7 700\n"
+    expect saved() == "storage 300\ngpu7 700\n"
   })
 }
 
 test "a server that isn't in the rack adds to the total, and gets no row and no limit" {
-  on_readme_rack(() => {
+  on_rack(stepless_rack, () => {
     arbiter = start_live()
     send("storage 200\ngpu7 650\ngpu9 60\ngpu9 40\n")
-    expect read_file("live/limits") == "storage 300\ngpu7 650\n"
+    expect saved() == "storage 300\ngpu7 650\n"
     expect shows(arbiter, "950 of 900 W") and screen(arbiter).count("gpu9") == 1
     expect warning(arbiter) == ["Not in the rack, but counted: gpu9"]
     send("storage 100\ngpu7 150\ngpu9 2000\n")
     expect shows(arbiter, "OVER by 1350 W, and nothing is left to throttle")
-    expect read_file("live/limits") == "storage 300\ngpu7 650\n"
+    expect saved() == "storage 300\ngpu7 650\n"
   })
 }
 
 test "a server that isn't in the rack holds back a release" {
-  on_readme_rack(saved_limits: "storage 300\ngpu7 500\n", scene: () => {
+  on_rack(stepless_rack, saved_limits: "storage 300\ngpu7 500\n", () => {
     arbiter = start_live()
     send("storage 200\ngpu7 500\ngpu9 100\n")
-    expect shows(arbiter, "800 of 900 W") and read_file("live/limits") == "storage 300\ngpu7 500\n"
+    expect shows(arbiter, "800 of 900 W") and saved() == "storage 300\ngpu7 500\n"
     send("storage 200\ngpu7 500\ngpu9 99\n")
-    expect read_file("live/limits") == "storage 300\ngpu7 550\n"
+    expect saved() == "storage 300\ngpu7 550\n"
   })
 }
 
 test "a reading is refused whole if it gives no device a draw, or has no final newline" {
   readings =
     each("gpu9 2000\n", "storage N/A\ngpu7 N/A\n", "gpu7 690\ngpu7 690\n", "storage 280\ngpu7 690")
-  on_readme_rack(() => {
+  on_rack(stepless_rack, () => {
     arbiter = start_live()
     send(readings)
     expect shows(arbiter, "Not arbitrating: in readings") and shows(arbiter, "? of 900 W")
-    expect read_file("live/limits") == "storage 300\ngpu7 700\n"
+    expect saved() == "storage 300\ngpu7 700\n"
   })
 }
 
 test "a line that a reading may have still stops the start, if it's in the saved limits" {
   saved_limits = "gpu7 500\n" + each("gpu9 100\n", "storage -1\n", "gpu7 500\n")
-  on_readme_rack(saved_limits: saved_limits, scene: () => {
-    arbiter = start_command("rack.json --live live", has_terminal: true)
-    expect arbiter.wait_for_exit(1s) == 1 and read_file("live/limits") == saved_limits
+  on_rack(stepless_rack, saved_limits: saved_limits, () => {
+    arbiter = launch_live()
+    expect arbiter.wait_for_exit(1s) == 1 and saved() == saved_limits
   })
 }
 
-fn saved() -> Text { read_file("live/limits") else panic("there are limits") }
-
-// Every device reports its limit.
-fn send_busy() { send(saved()) }
-
-fn raise_gpu7(arbiter: HostProcess) {
-  arbiter.type_text("gpu7{shift_up}")
-  expect comes_to_show(arbiter, "1 gpu7")
-}
-
 test "a promotion brings power, a step at a time" {
-  on_readme_rack(saved_limits: "storage 300\ngpu7 600\n", scene: () => {
+  on_rack(stepless_rack, saved_limits: "storage 300\ngpu7 600\n", () => {
     arbiter = start_live("--rebalance")
     send_busy()
     expect saved() == "storage 300\ngpu7 600\n" and shows(arbiter, "(live, rebalancing)")
@@ -367,7 +409,7 @@ test "a promotion brings power, a step at a time" {
 }
 
 test "without the option, a promotion moves no limit" {
-  on_readme_rack(saved_limits: "storage 300\ngpu7 600\n", scene: () => {
+  on_rack(stepless_rack, saved_limits: "storage 300\ngpu7 600\n", () => {
     arbiter = start_live()
     raise_gpu7(arbiter)
     for _ in 0..5 {
@@ -379,7 +421,7 @@ test "without the option, a promotion moves no limit" {
 
 test "a step that was given up doesn't come straight back" {
   (option, gpu7) = each(("--rebalance", 500), ("", 550))
-  on_readme_rack(saved_limits: "storage 300\ngpu7 500\n", scene: () => {
+  on_rack(stepless_rack, saved_limits: "storage 300\ngpu7 500\n", () => {
     arbiter = start_live(option)
     send("storage 250\ngpu7 500\n")
     expect saved() == "storage 300\ngpu7 {gpu7}\n" and shows(arbiter, "150 W spare")
@@ -388,20 +430,8 @@ test "a step that was given up doesn't come straight back" {
   })
 }
 
-// Sends busy readings until one moves nothing, and returns how many came before it.
-fn count_busy_moves() -> Int {
-  for moves in 0..100 {
-    before = saved()
-    send_busy()
-    if saved() == before { return moves }
-  }
-
-  panic("it never came to rest")
-}
-
 test "in the example lab, gpu8 gets its power from the lowest device that has any" {
-  files = [("rack.json", lab_rack), ("live/readings", "".bytes)]
-  scenarios.run(main.main, autostart: false, files: files, () => {
+  on_rack(lab_rack, () => {
     arbiter = start_live("--rebalance")
     expect count_busy_moves() == 34 and shows(arbiter, "4380 of 4400 W")
     expected = saved().replace("gpu8 150", "gpu8 450").replace("gpu4 600", "gpu4 200")
@@ -418,14 +448,12 @@ test "in the example lab, gpu8 gets its power from the lowest device that has an
 }
 
 test "a simulated load takes the option too" {
-  on_readme_rack(() => {
+  on_rack(stepless_rack, () => {
     arbiter = start_command("rack.json --rebalance", has_terminal: true)
     expect comes_to_show(arbiter, "(simulated load, rebalancing)")
     expect shows(arbiter, "release margin 100 W")
   })
 }
-
-const promoted = "gpu7 600\nstorage 300\n"
 
 test "room is made only for a device that reports nearly all of its limit" {
   (readings, total, storage, warnings) = each(
@@ -436,7 +464,7 @@ test "room is made only for a device that reports nearly all of its limit" {
     ("gpu7 600\nstorage 100\ngpu9 150\n", 850, 300, 1),
   )
 
-  on_readme_rack(saved_limits: promoted, scene: () => {
+  on_rack(stepless_rack, saved_limits: promoted, () => {
     arbiter = start_live("--rebalance")
     send(readings)
     expect saved() == "gpu7 600\nstorage {storage}\n" and shows(arbiter, "{total} of 900 W")
@@ -446,7 +474,7 @@ test "room is made only for a device that reports nearly all of its limit" {
 }
 
 test "a stuck reading doesn't drain the rack" {
-  on_readme_rack(saved_limits: promoted, scene: () => {
+  on_rack(stepless_rack, saved_limits: promoted, () => {
     _ = start_live("--rebalance")
     for storage in [250, 200] + List.filled(18, 150) {
       send(promoted)
@@ -456,22 +484,17 @@ test "a stuck reading doesn't drain the rack" {
 }
 
 test "the margin is enough for a release, if a lower device has power to give up" {
-  on_readme_rack(saved_limits: "gpu7 500\nstorage 300\n", scene: () => {
+  on_rack(stepless_rack, saved_limits: "gpu7 500\nstorage 300\n", () => {
     _ = start_live("--rebalance")
     send("storage 299\ngpu7 500\n")
     expect saved() == "gpu7 550\nstorage 300\n"
   })
 }
 
-fn quit(arbiter: HostProcess) {
-  arbiter.type_text(ctrl_q)
-  expect arbiter.wait_for_exit(1s) == 0
-}
-
 test "a new device keeps its place, and a start without the option forgets the saved order" {
-  on_readme_rack(saved_limits: promoted, scene: () => {
+  on_rack(stepless_rack, saved_limits: promoted, () => {
     login = `{"name": "login", "minimum": 50, "maximum": 100}`
-    with_login = readme_rack.replace("300},", "300}, {login},")
+    with_login = stepless_rack.replace("300},", "300}, {login},")
     write_file("rack.json", with_login)
     first = start_live("--rebalance")
     expect saved() == "gpu7 600\nlogin 100\nstorage 300\n"
@@ -484,7 +507,7 @@ test "a new device keeps its place, and a start without the option forgets the s
 }
 
 test "a folder that's made anew leaves the order alone, even with the option" {
-  on_readme_rack(saved_limits: promoted, scene: () => {
+  on_rack(stepless_rack, saved_limits: promoted, () => {
     arbiter = start_live("--rebalance")
     make_folder_anew()
     write_file("live/limits", "storage 200\ngpu7 500\n")
@@ -493,16 +516,8 @@ test "a folder that's made anew leaves the order alone, even with the option" {
   })
 }
 
-const shift_down = "\x1b[1;2B"
-
-// The folder is there, but has no saved limits.
-fn on_new_readme_rack(scene: fn()) {
-  files = [("rack.json", readme_rack.bytes), ("live/readings", "".bytes)]
-  scenarios.run(main.main, autostart: false, files: files, scene)
-}
-
 test "a move is saved, and the title says while the order differs" {
-  on_new_readme_rack(() => {
+  on_rack(stepless_rack, () => {
     first = start_live("--rebalance --every 60s")
     expect not shows(first, "reordered")
     first.type_text("gpu7{shift_up}")
@@ -515,13 +530,13 @@ test "a move is saved, and the title says while the order differs" {
     second.type_text(shift_down)
     wait(300ms)
     expect shows(second, "2 gpu7") and not shows(second, "reordered")
-    expect saved() == "storage 300\ngpu7 700\n" and read_file("rack.json") == readme_rack
+    expect saved() == "storage 300\ngpu7 700\n" and read_file("rack.json") == stepless_rack
   })
 }
 
 test "a move is saved after Ctrl-C or a signal too, even if its first write failed" {
   (is_signal, is_full) = (each(false, true), each(false, true))
-  on_new_readme_rack(() => {
+  on_rack(stepless_rack, () => {
     arbiter = start_live("--rebalance --every 60s")
     if is_full { main_host().set_disk_fault(:full) }
     raise_gpu7(arbiter)
@@ -534,7 +549,7 @@ test "a move is saved after Ctrl-C or a signal too, even if its first write fail
 }
 
 test "without the option, a move is neither saved nor marked" {
-  on_new_readme_rack(() => {
+  on_rack(stepless_rack, () => {
     arbiter = start_live()
     raise_gpu7(arbiter)
     wait(1s)
@@ -545,7 +560,7 @@ test "without the option, a move is neither saved nor marked" {
 }
 
 test "a move isn't written to a folder that another arbiter holds, at a look or at Ctrl-Q" {
-  on_new_readme_rack(() => {
+  on_rack(stepless_rack, () => {
     first = start_live("--rebalance --every 2s")
     make_folder_anew()
     _ = start_live()
@@ -564,7 +579,7 @@ test "a move isn't written to a folder that another arbiter holds, at a look or 
 }
 
 test "a move is saved in a folder that has been made anew, with the limits that it holds" {
-  on_new_readme_rack(() => {
+  on_rack(stepless_rack, () => {
     arbiter = start_live("--rebalance --every 60s")
     make_folder_anew()
     write_file("live/limits", "storage 200\ngpu7 500\n")
@@ -579,24 +594,8 @@ fn with_step(rack: Str, name: Str, step: Str) -> Text {
   rack.replace("\"{name}\",", "\"{name}\", \"step\": {step},")
 }
 
-fn on_rack(rack: Str, scene: fn(), saved_limits: Str? = none) {
-  files = [("rack.json", rack.bytes), ("live/readings", "".bytes)]
-  scenarios.run(main.main, autostart: false, files: files, () => {
-    if saved_limits is some(limits) { write_file("live/limits", limits) }
-    scene()
-  })
-}
-
-// Returns what's under the heading "Step", in a table of two devices.
-fn step_column(arbiter: HostProcess) -> List<Text> {
-  rows = screen(arbiter).lines().map(row => row.words().map(word => "{word}"))
-  heading = rows.find_where(row => row.has("Step")) else panic("there's a Step column")
-  column = rows[heading].find("Step") else panic("it's in that row")
-  rows[heading + 1..heading + 3].map(row => row[column])
-}
-
 test "a device is throttled by its own step" {
-  on_rack(with_step(readme_rack, "gpu7", "80"), () => {
+  on_rack(readme_rack, () => {
     arbiter = start_live()
     for gpu7 in [620, 540] {
       send_busy()
@@ -604,7 +603,7 @@ test "a device is throttled by its own step" {
     }
 
     expect shows(arbiter, "throttled gpu7 from 620 to 540 W")
-    expect step_column(arbiter) == ["50", "80"]
+    expect column(arbiter, "Step") == ["50", "80"]
     for _ in 0..3 {
       send_busy()
       expect saved() == "storage 300\ngpu7 540\n" and shows(arbiter, "840 of 900 W")
@@ -613,8 +612,7 @@ test "a device is throttled by its own step" {
 }
 
 test "a saved limit isn't rounded to a step, and the last step up is a short one" {
-  rack = with_step(readme_rack, "gpu7", "80")
-  on_rack(rack, saved_limits: "storage 300\ngpu7 575\n", scene: () => {
+  on_rack(readme_rack, saved_limits: "storage 300\ngpu7 575\n", () => {
     _ = start_live()
     for gpu7 in [655, 700, 700] {
       send("storage 100\ngpu7 400\n")
@@ -624,8 +622,7 @@ test "a saved limit isn't rounded to a step, and the last step up is a short one
 }
 
 test "after a short last step down, the next device moves by the rack's step" {
-  rack = with_step(readme_rack, "gpu7", "80")
-  on_rack(rack, saved_limits: "storage 300\ngpu7 200\n", scene: () => {
+  on_rack(readme_rack, saved_limits: "storage 300\ngpu7 200\n", () => {
     _ = start_live()
     for storage in [300, 250, 200] {
       send("storage 300\ngpu7 200\ngpu9 500\n")
@@ -635,10 +632,10 @@ test "after a short last step down, the next device moves by the rack's step" {
 }
 
 test "each step stays with its device when one is raised" {
-  on_rack(with_step(with_step(readme_rack, "storage", "20"), "gpu7", "80"), () => {
+  on_rack(with_step(readme_rack, "storage", "20"), () => {
     arbiter = start_live()
     raise_gpu7(arbiter)
-    expect step_column(arbiter) == ["80", "20"]
+    expect column(arbiter, "Step") == ["80", "20"]
     for storage in [280, 260, 240, 220, 200] {
       send_busy()
       expect saved() == "gpu7 700\nstorage {storage}\n"
@@ -652,7 +649,7 @@ test "each step stays with its device when one is raised" {
 }
 
 test "room is made by the step of the device that gives it up, after a saved order" {
-  on_rack(with_step(readme_rack, "storage", "20"), saved_limits: promoted, scene: () => {
+  on_rack(with_step(stepless_rack, "storage", "20"), saved_limits: promoted, () => {
     arbiter = start_live("--rebalance")
     for storage in [280, 260, 240, 220, 200, 180] {
       send_busy()
@@ -673,15 +670,15 @@ test "a bad step stops the start, before any limits are written" {
     (`"80"`, "devices[1].step"),
   )
 
-  on_rack(with_step(readme_rack, "gpu7", step), () => {
-    arbiter = start_command("rack.json --live live", has_terminal: true)
+  on_rack(with_step(stepless_rack, "gpu7", step), () => {
+    arbiter = launch_live()
     expect arbiter.wait_for_exit(1s) == 1 and arbiter.terminal_output().contains(message)
     expect read_file("live/limits") is none
   })
 }
 
 test "with no steps of their own, devices move by the rack's, and there's no Step column" {
-  on_rack(readme_rack, () => {
+  on_rack(stepless_rack, () => {
     arbiter = start_live()
     expect not shows(arbiter, "Step")
     for gpu7 in [650, 600] {
@@ -692,7 +689,7 @@ test "with no steps of their own, devices move by the rack's, and there's no Ste
 }
 
 test "with big steps for its GPUs, the example lab comes to rest sooner" {
-  var rack: Text = lab_rack.utf8_lossy()
+  var rack: Text = lab_rack
   for number in 1..=8 { rack = with_step(rack, "gpu{number}", "100") }
   on_rack(rack, () => {
     arbiter = start_live()
@@ -700,19 +697,12 @@ test "with big steps for its GPUs, the example lab comes to rest sooner" {
   })
 }
 
-// This is README.md's rack as it's printed there, where gpu7 has a step of 80 W.
-fn on_stepped_rack(scene: fn(), saved_limits: Str? = none) {
-  on_rack(with_step(readme_rack, "gpu7", "80"), scene, saved_limits)
-}
-
-const both_at_300 = "storage 300\ngpu7 300\n"
-
 fn is_holding_back(arbiter: HostProcess, line: Int) -> Bool {
   warning(arbiter).any(row => row.starts_with("Holding power back: line {line} "))
 }
 
 test "a failed sensor on a server that isn't in the rack holds power back, until it works" {
-  on_stepped_rack(saved_limits: both_at_300, scene: () => {
+  on_rack(readme_rack, saved_limits: both_at_300, () => {
     arbiter = start_live()
     for _ in 0..3 {
       send("{both_at_300}gpu9 N/A\n")
@@ -727,7 +717,7 @@ test "a failed sensor on a server that isn't in the rack holds power back, until
 
 test "a skipped line that's a device's holds nothing back" {
   line = each("storage N/A", "storage", "storage 280 W", "  storage  ")
-  on_stepped_rack(saved_limits: both_at_300, scene: () => {
+  on_rack(readme_rack, saved_limits: both_at_300, () => {
     arbiter = start_live()
     send("{line}\ngpu7 300\n")
     expect saved() == "storage 300\ngpu7 380\n"
@@ -737,7 +727,7 @@ test "a skipped line that's a device's holds nothing back" {
 
 test "a heading, or a name that only begins like a device's, holds power back" {
   line = each("storage2 N/A", "name watts")
-  on_stepped_rack(saved_limits: both_at_300, scene: () => {
+  on_rack(readme_rack, saved_limits: both_at_300, () => {
     arbiter = start_live()
     send("{line}\ngpu7 300\n")
     expect saved() == both_at_300 and is_holding_back(arbiter, 1)
@@ -745,7 +735,7 @@ test "a heading, or a name that only begins like a device's, holds power back" {
 }
 
 test "throttling goes on while power is held back" {
-  on_stepped_rack(() => {
+  on_rack(readme_rack, () => {
     arbiter = start_live()
     send("storage 300\ngpu7 700\ngpu9 N/A\n")
     expect saved() == "storage 300\ngpu7 620\n" and is_holding_back(arbiter, 3)
@@ -753,7 +743,7 @@ test "throttling goes on while power is held back" {
 }
 
 test "no room is made while power is held back" {
-  on_stepped_rack(saved_limits: "gpu7 540\nstorage 300\n", scene: () => {
+  on_rack(readme_rack, saved_limits: "gpu7 540\nstorage 300\n", () => {
     arbiter = start_live("--rebalance")
     send("storage 300\ngpu7 540\ngpu9 N/A\n")
     expect saved() == "gpu7 540\nstorage 300\n" and shows(arbiter, "60 W spare, holding")
@@ -775,7 +765,7 @@ fn put_with_same_time(readings: Str) {
 }
 
 test "a new reading gets one decision, even with the size and time of the last" {
-  on_stepped_rack(() => {
+  on_rack(readme_rack, () => {
     arbiter = start_live()
     put_with_same_time("storage 100\ngpu7 200\n")
     expect comes_to_show(arbiter, "600 W spare")
@@ -798,13 +788,6 @@ test "a new reading gets one decision, even with the size and time of the last" 
 
 const low_limits = "storage 100\ngpu7 150\n"
 
-// Returns the limits that the table shows, as they'd be saved.
-fn shown_limits(arbiter: HostProcess) -> Text {
-  rows = screen(arbiter).lines().map(row => row.words().map(word => "{word}"))
-  heading = rows.find_where(row => row.has("Limit")) else panic("there's a table")
-  rows[heading + 1..heading + 3].map(row => "{row[1]} {row[3]}\n").join("")
-}
-
 // Does `work`, and swaps in a folder with saved limits just before one of its file operations.
 // Returns false if it didn't have that many. With `has_second`, another arbiter starts there.
 fn swaps_folder_at(operation: Int, work: concurrent fn(), has_second: Bool = false) -> Bool {
@@ -820,7 +803,7 @@ fn swaps_folder_at(operation: Int, work: concurrent fn(), has_second: Bool = fal
 
 test "a decision that's under way leaves a new folder's limits alone" {
   (operation, has_second) = (each(1..=30), each(false, true))
-  on_stepped_rack(() => {
+  on_rack(readme_rack, old_reading: "", () => {
     first = start_live("--every 1s")
     write_file("live/readings", "storage 300\ngpu7 700\n")
     is_swapped = swaps_folder_at(operation, () => wait(1.5s), has_second)
@@ -841,7 +824,7 @@ type Occasion = start | starting_over | move
 
 test "whenever a folder is swapped in, its saved limits are the ones that stay" {
   (occasion, operation) = (each(Occasion.all), each(1..=45))
-  on_stepped_rack(saved_limits: both_at_300, scene: () => {
+  on_rack(readme_rack, saved_limits: both_at_300, old_reading: "", () => {
     options = "--rebalance --every 1s"
     running = if occasion is :start { none } else { some(start_live(options)) }
     if occasion is :starting_over { make_folder_anew() }
@@ -860,7 +843,7 @@ test "whenever a folder is swapped in, its saved limits are the ones that stay" 
 }
 
 test "the status says who waits while devices report over their limits" {
-  on_stepped_rack(saved_limits: "gpu7 490\nstorage 300\n", scene: () => {
+  on_rack(readme_rack, saved_limits: "gpu7 490\nstorage 300\n", () => {
     arbiter = start_live("--rebalance")
     send("gpu7 502\nstorage 312\n")
     expect saved() == "gpu7 490\nstorage 300\n"
@@ -877,13 +860,13 @@ type Actions = List<Action> where it.size <= 6
 test "the order on the screen is the one that's saved, however the program ends" (
   actions: Actions,
 ) {
-  on_stepped_rack(() => {
+  on_rack(readme_rack, () => {
     arbiter = start_live("--rebalance --every 5s")
     for action in actions {
       match action {
         :raise => arbiter.type_text(shift_up)
         :lower => arbiter.type_text(shift_down)
-        :select_last => arbiter.type_text("{shown_limits(arbiter).lines()[1].cut(' ').0}\r")
+        :select_last => arbiter.type_text("{column(arbiter, "Device")[1]}\r")
         :busy_reading => write_file("live/readings", saved())
         :time_for_a_look => wait(5s)
       }

@@ -7,11 +7,7 @@ import tasks
 import extra/tui
 
 const example: [u8] = embed "../examples/lab.json"
-const readme_rack = `
-  {"cap": 900, "step": 50, "margin": 100, "devices": [
-    {"name": "storage", "minimum": 100, "maximum": 300},
-    {"name": "gpu7", "minimum": 150, "maximum": 700, "step": 80}]}
-  `
+const readme_rack: [u8] = embed "../examples/rack.json"
 
 const shift_up = "\x1b[1;2A"
 const ctrl_d = "\x04"
