@@ -186,6 +186,23 @@ fn stalled_terminal(program: system.Setting) {
   if io.read_text("stalled/limits") != "gpu7 700\nstorage 300\n" { panic("the move was lost") }
 }
 
+fn closed_terminal(program: system.Setting) {
+  io.save("readme.json", readme_rack)
+  io.make_folders("closed")
+  var first = start("{program} readme.json --live closed")
+  first.wait_for("waiting for a reading")
+  io.save("closed/readings", "storage 300\ngpu7 700\n")
+  first.wait_for("throttled gpu7 from 700 to 620 W")
+  Net.close(Exec.stream(first.child, :input) else panic("it has no terminal"))
+  ending = tasks.limit_waits(30s, () => exec.wait_for_end(first.child))
+  if ending is not :exited(_) | :killed(_) { panic("it outlasted its terminal") }
+
+  var second = start("{program} readme.json --live closed")
+  second.wait_for("waiting for a reading")
+  if io.read_text("closed/limits") != "storage 300\ngpu7 620\n" { panic("the limits were lost") }
+  second.quit()
+}
+
 fn main() {
   program = settings.text("PROGRAM") else panic("PROGRAM isn't set")
   simulated_lab(program)
@@ -196,4 +213,5 @@ fn main() {
   readings_as_named_pipe(program)
   limits_as_named_pipe(program)
   stalled_terminal(program)
+  closed_terminal(program)
 }

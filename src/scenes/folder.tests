@@ -9,6 +9,13 @@ import ./helpers {
 
 with scenarios
 
+test "saved limits with no bytes leave each device at its maximum" {
+  on_rack(readme_rack, saved_limits: "", () => {
+    _ = start_live()
+    expect saved() == "storage 300\ngpu7 700\n"
+  })
+}
+
 test "a line that a reading may have still stops the start, if it's in the saved limits" {
   saved_limits = "gpu7 500\n" + each("gpu9 100\n", "storage -1\n", "gpu7 500\n")
   on_rack(stepless_rack, saved_limits: saved_limits, () => {

@@ -34,6 +34,7 @@ pub const storage_left_out = "No reading, so counted at limit: storage"
 pub const shift_up = "\x1b[1;2A"
 pub const shift_down = "\x1b[1;2B"
 pub const ctrl_c = "\x03"
+pub const ctrl_d = "\x04"
 pub const ctrl_q = "\x11"
 pub const ctrl_z = "\x1a"
 

@@ -73,6 +73,48 @@ test "a new reading gets one decision, even with the size and time of the last" 
   })
 }
 
+test "a hard link to a reading doesn't get it a second decision, but `touch` does" {
+  on_rack(readme_rack, () => {
+    arbiter = start_live()
+    put_with_same_time("storage 300\ngpu7 700\n")
+    expect comes_to_show(arbiter, "from 700 to 620 W")
+    main_host().edit_disk(disk => with Fs, Disk, FileInfo, FileControl = edit disk {
+      file_details.make_hard_link("live/readings", "live/kept") catch _ { panic("it's there") }
+    })
+
+    wait(1s)
+    expect saved() == "storage 300\ngpu7 620\n"
+    main_host().edit_disk(disk => with Fs, Disk, FileInfo, FileControl = edit disk {
+      later = FileTime.from_seconds(2_000_000)
+      file_details.set_times("live/readings", later, later) catch _ { panic("it's there") }
+    })
+
+    wait(1s)
+    expect saved() == "storage 300\ngpu7 540\n"
+  })
+}
+
+test "a stuck reading that's over the cap takes every device to its minimum" {
+  stuck = "storage 300\ngpu7 601\n"
+  on_rack(readme_rack, () => {
+    arbiter = start_live()
+    for gpu7 in [620, 540, 460, 380, 300, 220, 150] {
+      send(stuck)
+      expect saved() == "storage 300\ngpu7 {gpu7}\n"
+    }
+
+    for storage in [250, 200, 150, 100] {
+      send(stuck)
+      expect saved() == "storage {storage}\ngpu7 150\n"
+        and shows(arbiter, "OVER by 1 W, throttling")
+    }
+
+    send(stuck)
+    expect saved() == "storage 100\ngpu7 150\n"
+    expect shows(arbiter, "OVER by 1 W, and nothing is left to throttle")
+  })
+}
+
 test "a reading is refused whole if it gives no device a draw, or has no final newline" {
   readings =
     each("gpu9 2000\n", "storage N/A\ngpu7 N/A\n", "gpu7 690\ngpu7 690\n", "storage 280\ngpu7 690")
@@ -127,6 +169,15 @@ test "a server that isn't in the rack adds to the total, and gets no row and no 
     send("storage 100\ngpu7 150\ngpu9 2000\n")
     expect shows(arbiter, "OVER by 1350 W, and nothing is left to throttle")
     expect saved() == "storage 300\ngpu7 650\n"
+  })
+}
+
+test "a comment that ends in a number counts as a server's watts" {
+  on_rack(readme_rack, () => {
+    arbiter = start_live()
+    send("# sample 4711\nstorage 300\ngpu7 300\n")
+    expect shows(arbiter, "5311 of 900 W") and saved() == "storage 300\ngpu7 620\n"
+    expect warning(arbiter) == ["Not in the rack, but counted: # sample"]
   })
 }
 

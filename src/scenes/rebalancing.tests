@@ -82,6 +82,22 @@ test "room is made only for a device that reports nearly all of its limit" {
   })
 }
 
+test "a device that's left out can take the room that's made for another, unless it reports 0" {
+  rack = `
+    {"cap": 1000, "step": 50, "margin": 100, "devices": [
+      {"name": "gpu1", "minimum": 100, "maximum": 500},
+      {"name": "gpu2", "minimum": 100, "maximum": 500},
+      {"name": "gpu3", "minimum": 100, "maximum": 500}]}
+    `
+
+  (gpu1_line, gpu2, gpu3) = each(("gpu1 0\n", 500, 400), ("", 300, 100))
+  on_rack(rack, saved_limits: "gpu1 200\ngpu2 300\ngpu3 500\n", () => {
+    _ = start_live("--rebalance")
+    for _ in 0..30 { send("{gpu1_line}{saved().lines()[1..].join("\n")}\n") }
+    expect saved() == "gpu1 500\ngpu2 {gpu2}\ngpu3 {gpu3}\n"
+  })
+}
+
 test "a step that was given up doesn't come straight back" {
   (option, gpu7) = each(("--rebalance", 500), ("", 550))
   on_rack(stepless_rack, saved_limits: "storage 300\ngpu7 500\n", () => {

@@ -1,8 +1,11 @@
 // The order that lasts from one run to the next, with --rebalance.
+import file_details
+import unix
 import server/scenarios { main_host, read_file, wait, write_file }
 import ./helpers {
-  column, ctrl_c, make_folder_anew, on_rack, promoted, quit, raise_gpu7, readme_rack, saved,
-  shift_down, shift_up, shown_limits, shows, start_live, stepless_rack, warning,
+  column, comes_to_show, ctrl_c, ctrl_d, make_folder_anew, on_rack, promoted, quit, raise_gpu7,
+  readme_rack, saved, send, shift_down, shift_up, shown_limits, shows, start_live, stepless_rack,
+  warning,
 }
 
 with scenarios
@@ -48,6 +51,48 @@ test "a new device keeps its place, and a start without the option forgets the s
     second = start_live()
     expect saved() == "storage 300\nlogin 100\ngpu7 600\n" and read_file("rack.json") == with_login
     expect not shows(second, "reordered") and not shows(second, "rebalancing")
+  })
+}
+
+// If `limits` is a link, this describes the link.
+fn limits_metadata() -> unix.Metadata? {
+  main_host().edit_disk(disk => with Fs, Disk, FileInfo, FileControl = edit disk {
+    file_details.metadata("live/limits", false) catch _ { panic("it can be looked up") }
+  })
+}
+
+test "the limits keep their permissions through a start and a move" {
+  on_rack(readme_rack, saved_limits: "storage 300\ngpu7 540\n", () => {
+    main_host().edit_disk(disk => with Fs, Disk, FileInfo, FileControl = edit disk {
+      file_details.chmod("live/limits", 0o640) catch _ { panic("it's there") }
+    })
+
+    arbiter = start_live("--rebalance")
+    expect limits_metadata()?.mode == 0o640
+    arbiter.type_text(ctrl_d)
+    expect comes_to_show(arbiter, "reordered")
+    expect saved() == "gpu7 540\nstorage 300\n" and limits_metadata()?.mode == 0o640
+  })
+}
+
+test "a link in place of the limits keeps a move from being saved, until the next decision" {
+  applied = "storage 300\ngpu7 700\n"
+  on_rack(readme_rack, () => {
+    arbiter = start_live("--rebalance")
+    main_host().edit_disk(disk => with Fs, Disk, FileInfo, FileControl = edit disk {
+      expect Fs.rename(:path("live/limits"), :path("live/applied")) is :done
+      file_details.make_symlink("applied", "live/limits") catch _ { panic("the name is free") }
+    })
+
+    arbiter.type_text(ctrl_d)
+    wait(1s)
+    expect shows(arbiter, "The new order isn't saved") and limits_metadata()?.kind == :link
+    expect read_file("live/applied") == applied
+
+    send("storage 100\ngpu7 200\n")
+    expect saved() == "gpu7 700\nstorage 300\n" and limits_metadata()?.kind == :file
+    wait(250ms)
+    expect warning(arbiter).is_empty() and read_file("live/applied") == applied
   })
 }
 
