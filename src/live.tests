@@ -8,20 +8,19 @@ with Fs, Disk, FileInfo, FileControl = FakeDisk.new(),
 
 const overloaded = "a 400\nb 400\nc 400\n"
 
-type Arbiter { app: App, feed: Feed }
+type Arbiter { app: App, folder: LockedFolder }
 
-// This takes the lock from any earlier arbiter, as if that had been killed.
-fn started() -> Arbiter {
+// Starts an arbiter in the folder `live`, as main does. This takes the lock from any earlier one,
+// as if that had been killed.
+fn started(take rack: Rack = rack_of(["a", "b", "c"])) -> Arbiter {
   HeldLock.release()
-  folder = io.Folder.open_or_create("live")
-  var lab = rack_of(["a", "b", "c"])
-  lock = folder.lock(0s)
-  feed = start(folder, "live", edit lab)
-  HeldLock.hold(take lock, folder.stat() else panic("it's open"))
-  Arbiter { app: App.new(lab), feed }
+  io.make_folders("live")
+  keeps_order = rack.policy.rebalances
+  folder = LockedFolder.open("live", edit rack, keeps_order)
+  Arbiter { app: App.new(rack), folder }
 }
 
-fn Arbiter.poll(edit self, now: Duration = 0s) { @feed.poll("live", edit @app, now) }
+fn Arbiter.poll(edit self, now: Duration = 0s) { @folder.poll(edit @app, now) }
 
 fn Arbiter.receive(edit self, readings: Str, now: Duration = 0s) {
   io.save("live/readings", readings)
@@ -83,7 +82,7 @@ test "a saved limit is brought into a range that has changed" {
 test "a limits file that isn't this rack's is left alone" {
   io.make_folders("live")
   io.save("live/limits", "z 20\n")
-  expect started() fails watt_lines.BadLine { fault: :unknown_device, .. }
+  expect started() fails :bad_limits(watt_lines.BadLine { fault: :unknown_device, .. })
   expect saved() == "z 20\n"
 }
 
@@ -198,7 +197,7 @@ test "whichever call of the disk fails, the retry leaves the device one step dow
 test "a limits file that can't be read isn't taken for a missing one" {
   io.make_folders("live")
   io.save("live/limits", [0xff])
-  expect started() fails io.Error { reason: :not_utf8, .. }
+  expect started() fails :unusable(io.Error { reason: :not_utf8, .. })
   expect io.read("live/limits") == [0xff]
 }
 
@@ -272,7 +271,7 @@ test "a limits file that's a link is refused" {
   io.make_folders("live")
   io.save("live/applied", "c 200\n")
   file_details.make_symlink("applied", "live/limits")
-  expect started() fails io.Error { reason: :link, .. }
+  expect started() fails :unusable(io.Error { reason: :link, .. })
 }
 
 test "a link that takes the place of the limits later is replaced by the next decision" {
@@ -311,52 +310,45 @@ test "whatever fails, the arbiter's limits are the ones that the collector has" 
 }
 
 // The arbiter has throttled c, and then its folder is moved away.
-fn without_folder() -> (LockedFolder, App) {
-  io.make_folders("live")
-  var lab = rack_of(["a", "b", "c"])
-  var folder = LockedFolder.open("live", edit lab), app = App.new(lab)
-  io.save("live/readings", overloaded)
-  folder.poll(edit app, 5s)
+fn without_folder() -> Arbiter {
+  var arbiter = started()
+  arbiter.receive(overloaded, 5s)
   io.rename("live", "old")
-  (folder, app)
+  arbiter
 }
 
 test "a new folder gets the limits in force, and its 10 s count from the last reading" {
-  var (folder, app) = without_folder()
-  folder.poll(edit app, 6s)
-  expect app.warning.starts_with("Not arbitrating: can't use the folder")
+  var arbiter = without_folder()
+  arbiter.poll(6s)
+  expect arbiter.app.warning.starts_with("Not arbitrating: can't use the folder")
   io.make_folders("live")
-  io.save("live/readings", overloaded)
-  folder.poll(edit app, 15s)
+  arbiter.receive(overloaded, 15s)
   expect saved() == "a 400\nb 400\nc 350\n"
-  expect app.warning == "Not arbitrating: no new reading for 10 s"
+  expect arbiter.app.warning == "Not arbitrating: no new reading for 10 s"
 }
 
 test "an arbiter waits for another that took the new folder first, and carries on from it" {
-  var (folder, app) = without_folder()
+  var arbiter = without_folder()
   io.make_folders("live")
   other = io.lock("live/")
   io.save("live/limits", "a 400\nb 300\nc 100\n")
-  io.save("live/readings", overloaded)
-  folder.poll(edit app, 6s)
-  expect app.warning == "Not arbitrating: another arbiter is using that folder"
+  arbiter.receive(overloaded, 6s)
+  expect arbiter.app.warning == "Not arbitrating: another arbiter is using that folder"
   expect saved() == "a 400\nb 300\nc 100\n"
 
   _ = take other
-  folder.poll(edit app, 7s)
-  expect limits(app.rack) == [400, 300, 100] and saved() == "a 400\nb 300\nc 100\n"
-  io.save("live/readings", overloaded)
-  folder.poll(edit app, 8s)
-  expect saved() == "a 400\nb 250\nc 100\n" and app.warning == ""
+  arbiter.poll(7s)
+  expect limits(arbiter.app.rack) == [400, 300, 100] and saved() == "a 400\nb 300\nc 100\n"
+  arbiter.receive(overloaded, 8s)
+  expect saved() == "a 400\nb 250\nc 100\n" and arbiter.app.warning == ""
 }
 
 test "a folder that's moved away and back is used again" {
-  var (folder, app) = without_folder()
-  folder.poll(edit app, 6s)
+  var arbiter = without_folder()
+  arbiter.poll(6s)
   io.rename("old", "live")
-  folder.poll(edit app, 7s)
-  io.save("live/readings", overloaded)
-  folder.poll(edit app, 8s)
+  arbiter.poll(7s)
+  arbiter.receive(overloaded, 8s)
   expect saved() == "a 400\nb 400\nc 300\n"
   expect io.lock("live/", 0s) fails io.Error { reason: :busy, .. }
 }
@@ -367,13 +359,13 @@ test "a new folder changes the limits that it holds, and nothing else" (
   saved_limits: [SavedLimit?; 3],
   moves: List<Bool>,
 ) {
-  var (folder, app) = without_folder()
-  app.select(1)
+  var arbiter = without_folder()
+  arbiter.app.select(1)
   for is_up in moves {
-    app.move_selected(if is_up { :up } else { :down })
+    arbiter.app.move_selected(if is_up { :up } else { :down })
   }
 
-  before = copy app.rack
+  before = copy arbiter.app.rack
 
   var lines = ""
   for at in reverse 0..3 {
@@ -382,10 +374,11 @@ test "a new folder changes the limits that it holds, and nothing else" (
 
   io.make_folders("live")
   io.save("live/limits", lines)
-  folder.poll(edit app, 6s)
-  expect app.rack.policy == before.policy and app.rack.total() == before.total()
-  expect names(app.rack) == names(before) and saved() == watt_lines.format_limits(app.rack)
-  for at, device in app.rack.devices {
+  arbiter.poll(6s)
+  expect arbiter.app.rack.policy == before.policy and arbiter.app.rack.total() == before.total()
+  expect names(arbiter.app.rack) == names(before)
+    and saved() == watt_lines.format_limits(arbiter.app.rack)
+  for at, device in arbiter.app.rack.devices {
     expect device.limit == min(max(Int(saved_limits[at] else before.devices[at].limit), 100), 400)
   }
 }
@@ -550,8 +543,7 @@ test "a device with no saved line keeps its place, and the rest are in their sav
   line_end = if has_blank_lines { " \r\n\n" } else { "\n" }
   io.make_folders("live")
   io.save("live/limits", listed.map(name => " {name} {200 + name.size}{line_end}").join(""))
-  var lab = rack_of(Server.all.map(server => server.name))
-  _ = LockedFolder.open("live", edit lab, keeps_order: true)
+  arbiter = started(rack_of(Server.all.map(server => server.name), rebalances: true))
 
   var left = copy listed, expected = ""
   for server in Server.all {
@@ -559,58 +551,56 @@ test "a device with no saved line keeps its place, and the rest are in their sav
     expected.add("{name} {if listed.has(name) { 200 + name.size } else { 400 }}\n")
   }
 
-  expect saved() == expected and watt_lines.format_limits(lab) == expected
+  expect saved() == expected and watt_lines.format_limits(arbiter.app.rack) == expected
 }
 
 // The arbiter keeps its order, and c is selected.
-fn keeping_order() -> (LockedFolder, App) {
-  io.make_folders("live")
-  var lab = rack_of(["a", "b", "c"], rebalances: true)
-  var folder = LockedFolder.open("live", edit lab, keeps_order: true), app = App.new(lab)
-  app.select(2)
-  (folder, app)
+fn keeping_order() -> Arbiter {
+  var arbiter = started(rack_of(["a", "b", "c"], rebalances: true))
+  arbiter.app.select(2)
+  arbiter
 }
 
 test "a move that can't be saved stands, with one warning that goes once it's written" {
-  var (folder, app) = keeping_order()
-  app.move_selected(:up)
+  var arbiter = keeping_order()
+  arbiter.app.move_selected(:up)
   Fs.free_bytes = 0
-  for _ in 0..3 { folder.poll(edit app, 0s) }
-  expect names(app.rack) == ["a", "c", "b"] and saved() == "a 400\nb 400\nc 400\n"
-  expect app.order_warning.starts_with("The new order isn't saved")
-  expect app.order_warning.lines().size == 1
+  for _ in 0..3 { arbiter.poll() }
+  expect names(arbiter.app.rack) == ["a", "c", "b"] and saved() == "a 400\nb 400\nc 400\n"
+  expect arbiter.app.order_warning.starts_with("The new order isn't saved")
+  expect arbiter.app.order_warning.lines().size == 1
   Fs.free_bytes = 1_000_000
-  folder.poll(edit app, 0s)
-  expect saved() == "a 400\nc 400\nb 400\n" and app.order_warning == ""
+  arbiter.poll()
+  expect saved() == "a 400\nc 400\nb 400\n" and arbiter.app.order_warning == ""
 }
 
 test "a saved move outlasts a power cut, and isn't written again" {
-  var (folder, app) = keeping_order()
-  app.move_selected(:up)
-  folder.poll(edit app, 0s)
+  var arbiter = keeping_order()
+  arbiter.app.move_selected(:up)
+  arbiter.poll()
   version = io.stat("live/limits")
-  folder.poll(edit app, 1s)
+  arbiter.poll(1s)
   expect io.stat("live/limits") == version
   Disk.restart(each(0..10))
   expect saved() == "a 400\nc 400\nb 400\n"
 }
 
 test "a move that's undone is saved, whichever call failed as it was first written" {
-  var (folder, app) = keeping_order()
-  app.move_selected(:up)
+  var arbiter = keeping_order()
+  arbiter.app.move_selected(:up)
   Fs.failing_calls = [each(0..40)]
-  folder.poll(edit app, 0s)
+  arbiter.poll()
   Fs.failing_calls = []
-  app.move_selected(:down)
-  folder.poll(edit app, 1s)
-  expect saved() == "a 400\nb 400\nc 400\n" and app.order_warning == ""
+  arbiter.app.move_selected(:down)
+  arbiter.poll(1s)
+  expect saved() == "a 400\nb 400\nc 400\n" and arbiter.app.order_warning == ""
 }
 
 test "a folder that takes the locked one's name just after the check isn't written to" {
-  (_, app) = keeping_order()
+  arbiter = keeping_order()
   io.rename("live", "old")
   io.make_folders("live")
-  expect save_if_locked("live", app.rack) fails io.Error { reason: :changed, .. }
+  expect save_if_locked("live", arbiter.app.rack) fails io.Error { reason: :changed, .. }
   expect io.list_names("live").is_empty()
 }
 
@@ -619,11 +609,11 @@ type Incident = raise | lower | new_folder | look(Look)
 test "whatever fails, a look leaves the right watts, and the order or else a warning" (
   incidents: List<Incident>,
 ) {
-  var (folder, app) = keeping_order()
+  var arbiter = keeping_order()
   for round, incident in incidents + [:look(Look { draw: none, failing_calls: [] })] {
     match incident {
-      :raise => app.move_selected(:up)
-      :lower => app.move_selected(:down)
+      :raise => arbiter.app.move_selected(:up)
+      :lower => arbiter.app.move_selected(:down)
       :new_folder => {
         io.rename("live", "./old{round}")
         io.make_folders("live")
@@ -631,15 +621,16 @@ test "whatever fails, a look leaves the right watts, and the order or else a war
       }
       :look(look) => {
         if look.draw is some(draw) { io.save("live/readings", "a 400\nb 400\nc {draw}\n") }
-        order = names(app.rack)
+        order = names(arbiter.app.rack)
         Fs.failing_calls = look.failing_calls.map(calls => Int(calls))
-        folder.poll(edit app, 0s)
+        arbiter.poll()
         Fs.failing_calls = []
 
-        in_force = watt_lines.format_limits(app.rack)
-        expect names(app.rack) == order and saved().lines().sorted() == in_force.lines().sorted()
-        expect saved() == in_force or not app.order_warning.is_empty()
-        expect app.order_warning.is_empty() or not look.failing_calls.is_empty()
+        in_force = watt_lines.format_limits(arbiter.app.rack)
+        expect names(arbiter.app.rack) == order
+          and saved().lines().sorted() == in_force.lines().sorted()
+        expect saved() == in_force or not arbiter.app.order_warning.is_empty()
+        expect arbiter.app.order_warning.is_empty() or not look.failing_calls.is_empty()
       }
     }
   }
@@ -658,10 +649,8 @@ type Happening = renamed_in(Contents) | removed | chmod | linked | restart | loo
 test "each usable file that's new at a look gets one decision, though all have one size and time" (
   happenings: List<Happening>,
 ) {
-  io.make_folders("live")
-  var lab = rack_with_steps([("a", 1), ("b", 1), ("c", 1)])
-  var folder = LockedFolder.open("live", edit lab), app = App.new(lab)
-  var is_due = false, decisions = 0
+  lab = rack_with_steps([("a", 1), ("b", 1), ("c", 1)])
+  var arbiter = started(lab), is_due = false, decisions = 0
   for round, happening in happenings + [:look] {
     match happening {
       :renamed_in(contents) => {
@@ -679,23 +668,21 @@ test "each usable file that's new at a look gets one decision, though all have o
         file_details.make_hard_link("live/readings", "./copy{round}")
       }
       :restart => {
-        HeldLock.release()
-        folder = LockedFolder.open("live", edit lab)
-        app = App.new(lab)
+        arbiter = started(lab)
         is_due = false
       }
       :look => {
-        folder.poll(edit app, 0s)
+        arbiter.poll()
         if is_due { decisions += 1 }
         is_due = false
       }
       :look_when_full => {
         Fs.write_errors_one_in = 1
-        folder.poll(edit app, 0s)
+        arbiter.poll()
         Fs.write_errors_one_in = 0
       }
     }
 
-    expect limits(app.rack).sum() == 1200 - decisions
+    expect limits(arbiter.app.rack).sum() == 1200 - decisions
   }
 }
