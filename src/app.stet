@@ -25,6 +25,8 @@ pub type App {
   pub readonly query: Text = "",
   // The positions of the devices that match it, with the best first.
   pub readonly matches: List<Size> = [],
+  // How many times the operator has changed the order.
+  pub readonly moves: Int = 0,
   // This is none until there's a reading.
   pub readonly decision: Decision? = none,
   // The latest changes, with the newest first.
@@ -41,6 +43,7 @@ pub type App {
   claim every pub method except [resume, take_reading, take_reports, move_selected] {
     @rack == old @rack
   }
+  claim every pub method except [move_selected] { @moves == old @moves }
 
 pub fn App.new(take rack: Rack) -> App {
   require not rack.devices.is_empty()
@@ -239,6 +242,9 @@ pub fn App.move_selected(edit self, direction: Direction) {
     if at != @selected and at != old @selected { @rack.devices[at] == (old @rack).devices[at] }
   }
 
+  // No move goes uncounted, since the count says whether there's an order to save.
+  claim @moves == old @moves + if @selected == old @selected { 0 } else { 1 }
+
   // A move ends the search, whose positions would otherwise point to the wrong devices.
   claim @matches.is_empty()
 
@@ -248,10 +254,12 @@ pub fn App.move_selected(edit self, direction: Direction) {
     :up => if @selected > 0 {
       @rack.swap_with_next(@selected - 1)
       @selected -= 1
+      @moves += 1
     }
     :down => if @selected + 1 < @rack.devices.size {
       @rack.swap_with_next(@selected)
       @selected += 1
+      @moves += 1
     }
   }
 }

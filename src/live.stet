@@ -13,11 +13,21 @@ const quiet_time = 10s
 // limits.
 pub type LockedFolder { path: Path, feed: Feed, order: KeptOrder? }
 
-// What the rack's order is compared with, if it's being kept.
+// The rack's order, if it's being kept from one run to the next.
 type KeptOrder {
   in_rack_file: List<Text>,
-  // This is none after a write that failed, which may have left either order there.
-  in_limits: List<Text>?,
+  // The app's count of moves when its order was last saved. Whatever else is written to `limits`
+  // has the order in force, so it can't undo that.
+  moves_saved: Int = 0,
+}
+
+fn KeptOrder.save(edit self, folder: Path, app: App) {
+  claim before io.Folder.save(target, _, _, _, _) {
+    any open_if_locked returned locked { identical(target, locked) }
+  }
+
+  open_if_locked(folder).save("limits", watt_lines.format_limits(app.rack))
+  @moves_saved = app.moves
 }
 
 // The screen's state is copied for each event, and a lock can't be, so it's kept behind a port.
@@ -74,15 +84,9 @@ pub fn LockedFolder.open(path: Path, edit rack: Rack, keeps_order: Bool = false)
     folder = io.Folder.open_to_edit(path)
     lock = folder.lock(0s) catch io.Error { reason: :busy, .. } { fail FolderError.in_use }
     stat = folder.stat() else fail io.error(path, :missing)
-    in_rack_file = rack.order()
+    order = if keeps_order { some(KeptOrder { in_rack_file: rack.order() }) } else { none }
     feed = start(folder, path, edit rack, keeps_order)
     HeldLock.hold(take lock, stat)
-    order = if keeps_order {
-      some(KeptOrder { in_rack_file, in_limits: rack.order() })
-    } else {
-      none
-    }
-
     LockedFolder { path, feed, order }
   } catch e {
     fail match e {
@@ -107,7 +111,6 @@ pub fn LockedFolder.poll(edit self, edit app: App, now: Duration) {
   claim LockedFolder.save_order called
   claim never panics except [prelude.Slice.sum]
 
-  // A decision writes the order too, but doesn't note that in `in_limits`. So this comes first.
   @save_order(edit app)
 
   {
@@ -123,10 +126,10 @@ pub fn LockedFolder.poll(edit self, edit app: App, now: Duration) {
 // Writes the order to `limits`, if it's being kept and may not be there yet.
 pub fn LockedFolder.save_order(edit self, edit app: App) {
   // The move stands, and is either in the file or warned of. A write that failed isn't forgotten.
-  spec is_due = old @order is some(kept) and kept.in_limits != (old app).rack.order()
-  claim app.rack.order() == (old app).rack.order()
+  spec is_due = old @order is some(kept) and kept.moves_saved != (old app).moves
+  claim app.rack.order() == (old app).rack.order() and app.moves == (old app).moves
   claim not is_due
-    or (not app.order_warning.is_empty() and @order is some(kept) and kept.in_limits is none)
+    or (not app.order_warning.is_empty() and @order == old @order)
     or (last io.Folder.save(_, _, sent, _, _) returned _
       and sent == watt_lines.format_limits(app.rack).bytes)
 
@@ -135,18 +138,14 @@ pub fn LockedFolder.save_order(edit self, edit app: App) {
   claim is_due
     or (app == old app and io.Folder.save never called and LockedFolder.reopen never called)
 
-  if @order is none or @order?.in_limits == app.rack.order() { return }
+  if @order is none or @order?.moves_saved == app.moves { return }
 
-  app.order_warning = ""
   {
     if not @is_still_locked() { @reopen(edit app) }
-    save_if_locked(@path, app.rack)
+    if edit @order is some(order) { order.save(@path, app) }
+    app.order_warning = ""
   } catch e {
     app.order_warning = "The new order isn't saved: {e}"
-  }
-
-  if edit @order is some(order) {
-    order.in_limits = if app.order_warning.is_empty() { app.rack.order() } else { none }
   }
 }
 
@@ -164,14 +163,6 @@ fn open_if_locked(path: Path) -> io.Folder {
   folder = io.Folder.open_to_edit(path)
   if not (folder.stat() is some(found) and HeldLock.covers(found)) { fail io.error(path, :changed) }
   folder
-}
-
-fn save_if_locked(path: Path, rack: Rack) {
-  claim before io.Folder.save(folder, _, _, _, _) {
-    any open_if_locked returned locked { identical(folder, locked) }
-  }
-
-  open_if_locked(path).save("limits", watt_lines.format_limits(rack))
 }
 
 pub fn LockedFolder.is_reordered(self, rack: Rack) -> Bool {

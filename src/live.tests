@@ -596,11 +596,23 @@ test "a move that's undone is saved, whichever call failed as it was first writt
   expect saved() == "a 400\nb 400\nc 400\n" and arbiter.app.order_warning == ""
 }
 
+test "a move that's undone is saved, even if only a decision had written it" {
+  var arbiter = keeping_order()
+  arbiter.app.move_selected(:up)
+  io.save("live/readings", overloaded)
+  arbiter.folder.feed.poll("live", edit arbiter.app, 0s)
+  expect saved() == "a 400\nc 400\nb 350\n"
+  arbiter.app.move_selected(:down)
+  arbiter.poll()
+  expect saved() == "a 400\nb 350\nc 400\n"
+}
+
 test "a folder that takes the locked one's name just after the check isn't written to" {
   arbiter = keeping_order()
   io.rename("live", "old")
   io.make_folders("live")
-  expect save_if_locked("live", arbiter.app.rack) fails io.Error { reason: :changed, .. }
+  var order = arbiter.folder.order else panic("it's kept")
+  expect order.save("live", arbiter.app) fails io.Error { reason: :changed, .. }
   expect io.list_names("live").is_empty()
 }
 

@@ -86,13 +86,12 @@ fn show(edit state: State, interval: Duration) {
     }
   }
 
-  place = state.app.selected
-  name = state.app.rack.devices[place].name
+  moves_before = state.app.moves
   view.show(edit state.app, title(state))
 
-  // A move leaves another device in that place. It's saved before it's drawn, since a terminal that
-  // stops taking output can keep the program from ever getting past the screen.
-  if state.app.rack.devices[place].name != name and edit state.source is :live(folder) {
+  // A move is saved before it's drawn, since a terminal that stops taking output can keep the
+  // program from ever getting past the screen.
+  if state.app.moves != moves_before and edit state.source is :live(folder) {
     folder.save_order(edit state.app)
   }
 
