@@ -39,8 +39,8 @@ pub fn LockHolder.new() -> LockHolder { LockHolder { locked: none } }
 fn LockHolder.hold(edit self, take lock: io.Lock, folder: io.Stat) { @locked = (lock, folder) }
 fn LockHolder.release(edit self) { @locked = none }
 
-fn LockHolder.covers(self, folder: io.Stat) -> Bool {
-  @locked is some((_, stat)) and stat.is_same_file(folder)
+fn LockHolder.covers(self, folder: io.Stat?) -> Bool {
+  @locked is some((_, locked)) and folder is some(found) and locked.is_same_file(found)
 }
 
 // The readings file that was last used is kept open. Otherwise the disk could give its identity to
@@ -67,15 +67,26 @@ pub FolderError is Shown {
 // With `keeps_order`, the rack takes up the saved order as well as the saved limits, and each
 // move is saved.
 pub fn LockedFolder.open(path: Path, edit rack: Rack, keeps_order: Bool = false) -> LockedFolder {
-  claim before start(started, _, _, _) {
-    last io.Folder.lock(locked, _, _) returned _ and identical(locked, started)
+  claim if succeeds { take_over returned _ }
+
+  order = if keeps_order { some(KeptOrder { in_rack_file: rack.order() }) } else { none }
+  var feed = Feed {}
+  take_over(path, edit rack, edit feed, keeps_order)
+  LockedFolder { path, feed, order }
+}
+
+// Locks the folder, takes up its saved limits, and passes over any reading that's already there.
+fn take_over(path: Path, edit rack: Rack, edit feed: Feed, takes_order: Bool = false) {
+  claim before take_up_limits(target, _, _) {
+    last io.Folder.lock(locked, _, _) returned _ and identical(locked, target)
   }
 
   // The folder isn't written to again unless its saved limits have been taken up.
   claim before HeldLock.hold(_, held) {
-    last start(started, _, _, _) returned _ and any io.Folder.stat(asked, name) returned found {
-      identical(asked, started) and name == "" and found == held
-    }
+    last take_up_limits(target, _, _) returned _
+      and any io.Folder.stat(asked, name) returned found {
+        identical(asked, target) and name == "" and found == held
+      }
   }
 
   claim if succeeds { HeldLock.hold called }
@@ -84,10 +95,9 @@ pub fn LockedFolder.open(path: Path, edit rack: Rack, keeps_order: Bool = false)
     folder = io.Folder.open_to_edit(path)
     lock = folder.lock(0s) catch io.Error { reason: :busy, .. } { fail FolderError.in_use }
     stat = folder.stat() else fail io.error(path, :missing)
-    order = if keeps_order { some(KeptOrder { in_rack_file: rack.order() }) } else { none }
-    feed = start(folder, path, edit rack, keeps_order)
+    take_up_limits(folder, edit rack, takes_order)
+    feed.pass_over(path)
     HeldLock.hold(take lock, stat)
-    LockedFolder { path, feed, order }
   } catch e {
     fail match e {
       FolderError(reason) => reason
@@ -100,9 +110,7 @@ pub fn LockedFolder.open(path: Path, edit rack: Rack, keeps_order: Bool = false)
 // Saves any unsaved move, and then looks for a reading, once it's sure of the lock. `now` is the
 // time since the screen appeared.
 pub fn LockedFolder.poll(edit self, edit app: App, now: Duration) {
-  claim before Feed.poll(_, _, _, _) {
-    last LockedFolder.is_still_locked returned true or LockedFolder.open returned _
-  }
+  claim before Feed.poll(_, _, _, _) { last LockedFolder.keep_hold returned _ }
 
   // A look is either the feed's, with all that it claims, or it's a warning.
   claim Feed.poll.calls.size <= 1
@@ -112,10 +120,7 @@ pub fn LockedFolder.poll(edit self, edit app: App, now: Duration) {
   claim never panics except [prelude.Slice.sum]
 
   @save_order(edit app)
-
-  {
-    if not @is_still_locked() { @reopen(edit app) }
-  } catch e {
+  @keep_hold(edit app) catch e {
     app.warning = "Not arbitrating: {e}"
     return
   }
@@ -134,14 +139,14 @@ pub fn LockedFolder.save_order(edit self, edit app: App) {
       and sent == watt_lines.format_limits(app.rack).bytes)
 
   // No limit changes, except to those of a new folder.
-  claim app.rack == (old app).rack or LockedFolder.reopen returned _
+  claim app.rack == (old app).rack or LockedFolder.start_over returned _
   claim is_due
-    or (app == old app and io.Folder.save never called and LockedFolder.reopen never called)
+    or (app == old app and io.Folder.save never called and LockedFolder.start_over never called)
 
   if @order is none or @order?.moves_saved == app.moves { return }
 
   {
-    if not @is_still_locked() { @reopen(edit app) }
+    @keep_hold(edit app)
     if edit @order is some(order) { order.save(@path, app) }
     app.order_warning = ""
   } catch e {
@@ -161,7 +166,7 @@ fn open_if_locked(path: Path) -> io.Folder {
   }
 
   folder = io.Folder.open_to_edit(path)
-  if not (folder.stat() is some(found) and HeldLock.covers(found)) { fail io.error(path, :changed) }
+  if not HeldLock.covers(folder.stat()) { fail io.error(path, :changed) }
   folder
 }
 
@@ -169,13 +174,16 @@ pub fn LockedFolder.is_reordered(self, rack: Rack) -> Bool {
   @order is some(order) and order.in_rack_file != rack.order()
 }
 
-// A lock stays with its folder when that's moved or removed, and doesn't cover a new one.
-fn LockedFolder.is_still_locked(self) -> Bool {
-  io.stat(@path) is some(found) and HeldLock.covers(found)
+// Makes sure that the folder at the path is locked. A lock stays with its folder when that's moved
+// or removed, so the arbiter starts over in one that has been made anew.
+fn LockedFolder.keep_hold(edit self, edit app: App) {
+  claim if succeeds { last HeldLock.covers returned true or take_over returned _ }
+
+  if not HeldLock.covers(io.stat(@path)) { @start_over(edit app) }
 }
 
-// Starts over in a new folder. Another arbiter may have been there first, and left its limits.
-fn LockedFolder.reopen(edit self, edit app: App) {
+// Another arbiter may have been in the new folder first, and left its limits.
+fn LockedFolder.start_over(edit self, edit app: App) {
   claim if succeeds {
     last watt_lines.parse_limits returned saved and app.rack.has_resumed(saved, (old app).rack)
   } else {
@@ -184,23 +192,19 @@ fn LockedFolder.reopen(edit self, edit app: App) {
 
   HeldLock.release()
   var rack = copy app.rack
-  var next = LockedFolder.open(@path, edit rack)
-  next.feed.used_at = @feed.used_at
-  next.order = @order
-  self = next
+  take_over(@path, edit rack, edit @feed)
   app.resume(rack.devices.map(device => device.limit))
 }
 
 // Which version of the readings file was last used, and when. Each gets only one decision. If a
 // collector stops, acting on its last reading again and again would run every limit to one end.
-type Feed { last_used: io.Stat?, used_at: Duration = 0s }
+type Feed { last_used: io.Stat? = none, used_at: Duration = 0s }
 
 // Reading anything else, such as a named pipe, could wait for ever.
 spec fn is_safe_to_read(found: io.Stat?) -> Bool { found is none or found?.kind == :file }
 
 // Carries on from the limits of an earlier run, so that a restart doesn't release them all at once.
-// A reading that's already there is of unknown age, so it's never used.
-fn start(folder: io.Folder, path: Path, edit rack: Rack, keeps_order: Bool = false) -> Feed {
+fn take_up_limits(folder: io.Folder, edit rack: Rack, takes_order: Bool) {
   claim before io.Folder.read_text(source, _, _) {
     identical(source, folder) and last io.Folder.stat returned found and is_safe_to_read(found)
   }
@@ -223,22 +227,23 @@ fn start(folder: io.Folder, path: Path, edit rack: Rack, keeps_order: Bool = fal
 
   saved = folder.read_text("limits") catch io.Error { reason: :missing, .. } { "" }
   rack.resume(watt_lines.parse_limits(saved, rack))
-  if keeps_order { rack.restore_order(watt_lines.saved_ranks(saved, rack)) }
+  if takes_order { rack.restore_order(watt_lines.saved_ranks(saved, rack)) }
   folder.save("limits", watt_lines.format_limits(rack))
-  Feed { last_used: pass_over("{path}/readings") }
 }
 
-// Returns the version of the readings file that's there now, and holds it as if it had been used.
-fn pass_over(path: Path) -> io.Stat? {
+// A reading that's already there is of unknown age, so it's held as if it had been used.
+fn Feed.pass_over(edit self, folder: Path) {
+  path: Path = "{folder}/readings"
+
   // One that can't be opened doesn't stop the start, since the first look will warn of it.
   file = file_details.open_regular_file(path) catch e {
     HeldReading.hold(none)
-    return if e.reason is :missing { none } else { io.stat(path) }
+    @last_used = if e.reason is :missing { none } else { io.stat(path) }
+    return
   }
 
-  version = file.stat()
+  @last_used = file.stat()
   HeldReading.hold(take file)
-  version
 }
 
 // Makes a decision if there's a new reading.

@@ -28,7 +28,7 @@ claim never uses files except [
 ]
 
 // A folder is opened for writing only where it's locked, or checked against the lock.
-claim never uses io.Folder.open_to_edit except [live.LockedFolder.open, live.open_if_locked]
+claim never uses io.Folder.open_to_edit except [live.take_over, live.open_if_locked]
 
 // Keeps the rack that the JSON file RACK describes under its power cap.
 data Options {
