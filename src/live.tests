@@ -1,5 +1,7 @@
 import file_details
 import system { FakeDisk, FileTime }
+import ./live/feed { HeldReading, ReadingHolder }
+import ./live/folder_lock { LockHolder }
 import ./samples { limits, names, rack_of, rack_with_steps }
 
 with Fs, Disk, FileInfo, FileControl = FakeDisk.new(),

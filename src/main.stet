@@ -9,7 +9,9 @@ import screen_io { ScreenIo }
 import terminal
 import extra/term_ui as ui
 import ./app { App }
-import ./live { HeldLock, HeldReading, LockHolder, LockedFolder, ReadingHolder }
+import ./live { LockedFolder }
+import ./live/feed { HeldReading, ReadingHolder }
+import ./live/folder_lock { HeldLock, LockHolder }
 import ./rack { Rack, all_reported }
 import ./rack_file
 import ./simulation { Simulation }
@@ -28,7 +30,7 @@ claim never uses files except [
 ]
 
 // A folder is opened for writing only where it's locked, or checked against the lock.
-claim never uses io.Folder.open_to_edit except [live.take_over, live.open_if_locked]
+claim never uses io.Folder.open_to_edit except [live.take_over, folder_lock.open_if_locked]
 
 // Keeps the rack that the JSON file RACK describes under its power cap.
 data Options {
