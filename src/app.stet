@@ -1,18 +1,14 @@
 // What the operator is looking at, and what they can do to it. This module knows nothing about the
 // screen.
-import printf
 import extra/fuzzy
-import ./rack { Decision, Rack, TotalWatts, Watts }
-import ./watt_lines { Reading, Unlisted }
+import ./rack { Decision, Rack, Watts }
+import ./reading { Reading, is_clean, watts_of }
+import ./reading_warning { warning_lines }
 
 pub const changes_kept = 3
 
 // How many bytes longer than the longest name a search may be, for slips and spaces.
 const search_slack = 100
-
-// This is more than a warning's rows can show. Each frame works through all of a warning, so a huge
-// one would hold up the keys and the decisions.
-const max_listed_bytes = 10_000
 
 // A limit that the arbiter has moved.
 pub data Change { name: Text, from: Watts, to: Watts }
@@ -40,9 +36,7 @@ pub type App {
   // Each frame works through the search, so a huge one would hold up the decisions.
   claim any device in @rack.devices { @query.size <= device.name.size + search_slack }
   // Only saved limits, a reading or a move change the rack. Searching and selecting never do.
-  claim every pub method except [resume, take_reading, take_reports, move_selected] {
-    @rack == old @rack
-  }
+  claim every pub method except [resume, take_reading, move_selected] { @rack == old @rack }
   claim every pub method except [move_selected] { @moves == old @moves }
 
 pub fn App.new(take rack: Rack) -> App {
@@ -61,44 +55,16 @@ pub fn App.resume(edit self, limits: [Watts?]) {
   @rack.resume(limits)
 }
 
-// The rack after one decision on these reports, and that decision.
-pub spec fn arbitrated(
-  rack: Rack,
-  reports: [Watts?],
-  unlisted: TotalWatts,
-  holds_back: Bool,
-) -> (Rack, Decision) {
+// The rack after one decision on this reading, and that decision.
+spec fn arbitrated(rack: Rack, reading: Reading) -> (Rack, Decision) {
   var next = rack
-  decision = next.arbitrate(reports, unlisted, holds_back)
+  decision = next.arbitrate(reading)
   (next, decision)
 }
 
 // The operator is at the same device, and has the same search in progress.
 pub spec fn is_same_place(a: App, b: App) -> Bool {
   a.selected == b.selected and a.query == b.query and a.matches == b.matches
-}
-
-pub fn App.take_reading(
-  edit self,
-  reports: [Watts?],
-  unlisted: TotalWatts = 0,
-  holds_back: Bool = false,
-) {
-  require reports.size == @rack.devices.size
-
-  // A reading gets exactly one decision, and doesn't disturb the operator.
-  claim @decision is some(made)
-    and (@rack, made) == arbitrated(old @rack, reports, unlisted, holds_back)
-  claim is_same_place(self, old self) and @warning == old @warning
-
-  limits = @rack.devices.map(device => device.limit)
-  decision = @rack.arbitrate(reports, unlisted, holds_back)
-  @decision = decision
-  if decision is :throttle(at) | :make_room(at, _) | :release(at) {
-    device = @rack.devices[at]
-    @changes.insert(0, Change { name: device.name, from: limits[at], to: device.limit })
-    @changes.truncate(changes_kept)
-  }
 }
 
 // Each device counts as drawing what it reported, or else the limit that it had before. Those
@@ -108,60 +74,33 @@ pub spec fn App.has_decided_on(self, reading: Reading, before: Rack) -> Bool {
     and every at in 0..reading.reports.size {
       @rack.devices[at].draw == (reading.reports[at] else before.devices[at].limit)
     }
-    and @rack.unlisted == reading.unlisted.sum(server => Int(server.watts))
+    and @rack.unlisted_watts == watts_of(reading.unlisted)
     and @decision is some(made)
-    and (@rack, made)
-      == arbitrated(before, reading.reports, @rack.unlisted, reading.first_stray is not none)
+    and (@rack, made) == arbitrated(before, reading)
 }
 
-// Takes a live reading, and warns of whatever is wrong with it.
-pub fn App.take_reports(edit self, reading: Reading) {
+// Makes a reading's decision, and warns of whatever is wrong with it.
+pub fn App.take_reading(edit self, reading: Reading) {
   require reading.reports.size == @rack.devices.size
 
+  // A reading gets exactly one decision, and doesn't disturb the operator.
   claim @has_decided_on(reading, old @rack)
-  claim if reading.first_stray is not none {
+  claim is_same_place(self, old self)
+  claim if reading.holds_back() {
     every at, device in @rack.devices { device.limit <= (old @rack).devices[at].limit }
   }
 
-  claim is_same_place(self, old self)
+  claim @warning.is_empty() == is_clean(reading)
 
-  // There's a warning if, and only if, the reading isn't clean.
-  claim @warning.is_empty()
-    == (reading.first_skipped is none
-      and reading.first_stray is none
-      and reading.unlisted.is_empty()
-      and every report in reading.reports { report is not none })
-
-  var silent = List<Text>()
-  for at, device in @rack.devices {
-    if reading.reports[at] is none { silent.push(device.name) }
+  @warning = warning_lines(reading, @rack).join("\n")
+  limits = @rack.devices.map(device => device.limit)
+  decision = @rack.arbitrate(reading)
+  @decision = decision
+  if decision is :throttle(at) | :make_room(at, _) | :release(at) {
+    device = @rack.devices[at]
+    @changes.insert(0, Change { name: device.name, from: limits[at], to: device.limit })
+    @changes.truncate(changes_kept)
   }
-
-  @warning = ""
-  if reading.first_stray is some(number) {
-    @add_warning("Holding power back: line {number} may hide a draw that isn't counted")
-  }
-
-  if reading.first_skipped is some(number) {
-    @add_warning("Skipped line {number}, the first that isn't a name, a space and whole watts")
-  }
-
-  if not silent.is_empty() {
-    @add_warning("No reading, so counted at limit: {silent.join(", ")}")
-  }
-
-  if not reading.unlisted.is_empty() {
-    @add_warning("Not in the rack, but counted: {listed_names(reading.unlisted)}")
-  }
-
-  unlisted = reading.unlisted.sum(server => Int(server.watts))
-  @take_reading(reading.reports, unlisted, holds_back: reading.first_stray is not none)
-}
-
-// These names may hold anything. The shortest come first, so that a long one can't hide the rest.
-fn listed_names(servers: [Unlisted]) -> Text {
-  names = Set.of(servers.map(server => server.name)).keys().sorted_by(name => name.size)
-  printf.replace_control_chars(names.join(", ").first_bytes(max_listed_bytes))
 }
 
 pub fn App.add_warning(edit self, line: Str) {
@@ -236,7 +175,7 @@ pub fn App.move_selected(edit self, direction: Direction) {
 
   // It trades places with its neighbor, and no limit changes.
   claim @rack.policy == (old @rack).policy and @rack.devices.size == (old @rack).devices.size
-  claim @rack.unlisted == (old @rack).unlisted
+  claim @rack.unlisted_watts == (old @rack).unlisted_watts
   claim @rack.devices[old @selected] == (old @rack).devices[@selected]
   claim every at in 0..@rack.devices.size {
     if at != @selected and at != old @selected { @rack.devices[at] == (old @rack).devices[at] }

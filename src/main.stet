@@ -12,8 +12,9 @@ import ./app { App }
 import ./live { LockedFolder }
 import ./live/feed { HeldReading, ReadingHolder }
 import ./live/folder_lock { HeldLock, LockHolder }
-import ./rack { Rack, all_reported }
+import ./rack { Rack }
 import ./rack_file
+import ./reading { Reading }
 import ./simulation { Simulation }
 import ./view
 
@@ -82,7 +83,7 @@ fn show(edit state: State, interval: Duration) {
   if ui.every("reading", interval) {
     match edit state.source {
       :simulated(simulation) => {
-        state.app.take_reading(all_reported(simulation.next_reading(state.app.rack)))
+        state.app.take_reading(Reading.of_draws(simulation.next_draws(state.app.rack)))
       }
       :live(folder) => folder.poll(edit state.app, ui.elapsed())
     }

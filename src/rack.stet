@@ -1,5 +1,6 @@
 // The rack, and the decisions that keep it under its cap. This module knows nothing about screens,
 // files or time.
+import ./reading { Reading, watts_of }
 
 // The upper end is far beyond any rack. It's only there so that sums can't overflow.
 pub type Watts = Int where 0 <= it <= 1_000_000_000, "has to be from 0 to 1,000,000,000 watts"
@@ -77,7 +78,7 @@ pub type Rack {
   // These are in order of priority, with the highest first.
   pub readonly devices: List<Device>,
   // What was last reported by servers that share the feed, but aren't among the devices.
-  pub readonly unlisted: TotalWatts = 0,
+  pub readonly unlisted_watts: TotalWatts = 0,
 }
   // What the policy claims of its step holds for every device's, and for the same reason.
   claim every device in @devices { 1 <= step_of(device, @policy) <= @policy.margin }
@@ -104,7 +105,7 @@ pub fn Rack.new(policy: Policy, take devices: List<Device>) -> Rack {
 // Each saved limit has been taken up, within its device's range, and nothing else has changed.
 pub spec fn Rack.has_resumed(self, limits: [Watts?], before: Rack) -> Bool {
   @policy == before.policy
-    and @unlisted == before.unlisted
+    and @unlisted_watts == before.unlisted_watts
     and @devices.size == limits.size == before.devices.size
     and every at, device in @devices {
       is_same_device(device, before.devices[at])
@@ -136,7 +137,7 @@ pub fn Rack.restore_order(edit self, ranks: [Int?]) {
   require ranks.size == @devices.size
 
   // No device is lost or changed, and one with no rank keeps its place.
-  claim @policy == old @policy and @unlisted == old @unlisted
+  claim @policy == old @policy and @unlisted_watts == old @unlisted_watts
   claim @devices.size == ranks.size and every device in old @devices { @devices.has(device) }
   claim every at, rank in ranks {
     if rank is none { @devices[at] == (old @devices)[at] }
@@ -168,7 +169,9 @@ pub fn Rack.restore_order(edit self, ranks: [Int?]) {
 
 pub fn Rack.order(self) -> List<Text> { @devices.map(device => device.name) }
 
-pub fn Rack.total(self) -> i128 { i128(@devices.sum(device => Int(device.draw))) + @unlisted }
+pub fn Rack.total(self) -> i128 {
+  i128(@devices.sum(device => Int(device.draw))) + @unlisted_watts
+}
 
 // This is negative when the rack is over its cap.
 pub fn Rack.headroom(self) -> i128 { @policy.cap - @total() }
@@ -211,9 +214,6 @@ spec fn keeps_a_step(device: Device, policy: Policy, spare: Int) -> Bool {
   policy.rebalances and spare <= policy.margin + step_of(device, policy)
 }
 
-// Returns a reading that leaves no device out.
-pub fn all_reported(draws: [Watts]) -> List<Watts?> { draws.map(draw => some(draw)) }
-
 // Each device counts as drawing what it reported, or else its limit.
 pub spec fn Rack.counted(self, reports: [Watts?]) -> [Watts] {
   require reports.size == @devices.size
@@ -223,20 +223,15 @@ pub spec fn Rack.counted(self, reports: [Watts?]) -> [Watts] {
   range_list(0, reports.size).map(at => reports[at] else @devices[at].limit)
 }
 
-// Takes one reading, and makes one decision on it. `reports` has each device's draw in order, or
-// none for one that's left out. `unlisted` counts toward the total, though none of it can be
-// throttled. `holds_back` is for a reading that may have missed some of the feed's draw.
-pub fn Rack.arbitrate(
-  edit self,
-  reports: [Watts?],
-  unlisted: TotalWatts = 0,
-  holds_back: Bool = false,
-) -> Decision {
-  require reports.size == @devices.size
+// Takes one reading, and makes one decision on it.
+pub fn Rack.arbitrate(edit self, reading: Reading) -> Decision {
+  require reading.reports.size == @devices.size
 
   spec before = old @devices
+  spec reports = reading.reports
   spec draws = (old self).counted(reports)
-  spec spare = (old @policy).cap - draws.sum() - unlisted
+  spec unlisted_watts = watts_of(reading.unlisted)
+  spec spare = (old @policy).cap - draws.sum() - unlisted_watts
 
   // Over the cap, the lowest priority that has something to give up is throttled.
   claim (result is :throttle(_) | :exhausted) == (spare < 0)
@@ -253,7 +248,7 @@ pub fn Rack.arbitrate(
   // Under the cap, it's throttled only to make room for a device above it that's waiting.
   claim (result is :make_room(_, _) | :stall(_))
     == (@policy.rebalances
-      and not holds_back
+      and not reading.holds_back()
       and 0 <= spare <= @policy.margin
       and any at in 0..before.size {
         waits(before[at], reports[at]) and can_give_up_below(before, draws, at)
@@ -262,7 +257,7 @@ pub fn Rack.arbitrate(
   // That stalls if the headroom would exceed the margin once every device kept to its limit.
   claim if result is :make_room(_, _) | :stall(_) {
     (result is :stall(_))
-      == (@policy.cap - total_within_limits(before, draws) - unlisted > @policy.margin)
+      == (@policy.cap - total_within_limits(before, draws) - unlisted_watts > @policy.margin)
   }
 
   claim if result is :make_room(_, name) | :stall(name) {
@@ -275,7 +270,7 @@ pub fn Rack.arbitrate(
 
   // Power is released only past the margin, and then to the highest priority that lacks any.
   claim if result is :release(at) {
-    not holds_back
+    not reading.holds_back()
       and spare > @policy.margin
       and at < before.size
       and before[at].limit < before[at].maximum
@@ -287,7 +282,7 @@ pub fn Rack.arbitrate(
     can_give_up_below(before, draws, at)
   }
 
-  claim if result is :hold and spare > @policy.margin and not holds_back {
+  claim if result is :hold and spare > @policy.margin and not reading.holds_back() {
     match before.find_where(device => device.limit < device.maximum) {
       some(highest) => keeps_a_step(before[highest], @policy, spare)
         and not can_give_up_below(before, draws, highest)
@@ -304,34 +299,34 @@ pub fn Rack.arbitrate(
   }
 
   // The total that's shown is the one that was decided on.
-  claim @unlisted == unlisted
-  claim if @total() returns total { total == draws.sum() + unlisted }
+  claim @unlisted_watts == unlisted_watts
+  claim if @total() returns total { total == draws.sum() + unlisted_watts }
 
-  @record(reports)
-  @unlisted = unlisted
-  decision = @decide(reports, holds_back)
+  @record(reading)
+  decision = @decide(reading)
   @apply(decision)
   decision
 }
 
 // A device that's left out is assumed to draw all that it's allowed, so that the rest of the rack
 // stays protected.
-fn Rack.record(edit self, reports: [Watts?]) {
-  require reports.size == @devices.size
+fn Rack.record(edit self, reading: Reading) {
+  require reading.reports.size == @devices.size
 
-  for at, report in reports { @devices[at].draw = report else @devices[at].limit }
+  for at, report in reading.reports { @devices[at].draw = report else @devices[at].limit }
+  @unlisted_watts = reading.unlisted.sum(server => Int(server.watts))
 }
 
-fn Rack.decide(self, reports: [Watts?], holds_back: Bool) -> Decision {
+fn Rack.decide(self, reading: Reading) -> Decision {
   headroom = @headroom()
   if headroom < 0 {
     lowest = @lowest_with_room() else return :exhausted
     return :throttle(lowest)
   }
 
-  if holds_back { return :hold }
+  if reading.holds_back() { return :hold }
   if headroom <= @policy.margin {
-    return if @policy.rebalances { @decide_on_room(reports, headroom) } else { :hold }
+    return if @policy.rebalances { @decide_on_room(reading, headroom) } else { :hold }
   }
 
   highest = @devices.find_where(device => device.is_throttled()) else return :hold
@@ -340,14 +335,14 @@ fn Rack.decide(self, reports: [Watts?], holds_back: Bool) -> Decision {
 
 fn Rack.lowest_with_room(self) -> Size? { @devices.find_last_where(device => device.has_room()) }
 
-fn Rack.decide_on_room(self, reports: [Watts?], headroom: i128) -> Decision {
+fn Rack.decide_on_room(self, reading: Reading, headroom: i128) -> Decision {
   // A draw over its limit may come from a late or stuck reading, which mustn't drain the rack.
   excess = @devices.sum(device => max(device.draw - device.limit, 0))
   is_stalled = headroom + excess > @policy.margin
 
   lowest = @lowest_with_room() else return :hold
   for at in 0..lowest {
-    if @devices[at].is_waiting(reports[at]) {
+    if @devices[at].is_waiting(reading.reports[at]) {
       name = @devices[at].name
       return if is_stalled { :stall(name) } else { :make_room(lowest, name) }
     }
@@ -382,7 +377,7 @@ pub fn Rack.swap_with_next(edit self, upper: Size) {
   require upper + 1 < @devices.size
 
   // The two keep their limits, and nothing else changes.
-  claim @policy == old @policy and @unlisted == old @unlisted
+  claim @policy == old @policy and @unlisted_watts == old @unlisted_watts
   claim @devices.size == (old @devices).size
   claim @devices[upper] == (old @devices)[upper + 1]
     and @devices[upper + 1] == (old @devices)[upper]

@@ -2,27 +2,27 @@
 // these follow each device by itself.
 part of steadiness
 
-spec fn spare_under(rack: Rack, habits: [Habit], unlisted: TotalWatts) -> Int {
-  rack.policy.cap - counted_under(rack, habits).sum() - unlisted
+spec fn spare_under(rack: Rack, habits: [Habit], others: OtherLines) -> Int {
+  others.leaves(rack) - counted_under(rack, habits).sum()
 }
 
 // This is why no limit can turn back toward where it was at the start. The highest that has
 // fallen would need more headroom than there'll ever be, and any below it come after it for power.
 // One that has risen has no device to make room for.
-spec fn is_on_course(rack: Rack, start: Rack, habits: [Habit], unlisted: TotalWatts) -> Bool {
+spec fn is_on_course(rack: Rack, start: Rack, habits: [Habit], others: OtherLines) -> Bool {
   rack.policy.rebalances
     and rack.devices.size == start.devices.size == habits.size
     and every at, device in rack.devices {
       if device.limit < start.devices[at].limit {
         not can_give_up_below(rack.devices, counted_under(rack, habits), at)
-          and (spare_under(rack, habits, unlisted)
+          and (spare_under(rack, habits, others)
               <= rack.policy.margin + step_of(device, rack.policy)
             or any higher in 0..at { rack.devices[higher].limit < start.devices[higher].limit })
       }
     }
     and every at, device in rack.devices {
       if device.limit > start.devices[at].limit {
-        spare_under(rack, habits, unlisted) >= 0
+        spare_under(rack, habits, others) >= 0
           and every higher in 0..at { rack.devices[higher].limit == rack.devices[higher].maximum }
       }
     }
@@ -54,6 +54,11 @@ spec fn keep_to_limits(habits: [Habit]) -> Bool {
   every habit in habits { habit is not :fixed(_) }
 }
 
+// The devices keep to their limits, and power isn't held back.
+spec fn can_be_fair(rack: Rack, habits: [Habit], others: OtherLines) -> Bool {
+  keep_to_limits(habits) and not reading_under(rack, habits, others).holds_back()
+}
+
 // No device is waiting while one below it has power to give up.
 spec fn is_fair(rack: Rack, habits: [Habit]) -> Bool {
   every at, device in rack.devices {
@@ -63,20 +68,14 @@ spec fn is_fair(rack: Rack, habits: [Habit]) -> Bool {
 }
 
 // Makes one decision. The two proofs below are built on what that does.
-fn rebalance(
-  edit rack: Rack,
-  start: Rack,
-  habits: [Habit],
-  unlisted: TotalWatts,
-  holds_back: Bool,
-) -> Decision {
-  proved require is_on_course(rack, start, habits, unlisted)
+fn rebalance(edit rack: Rack, start: Rack, habits: [Habit], others: OtherLines) -> Decision {
+  proved require is_on_course(rack, start, habits, others)
 
   spec before = old rack
-  claim is_on_course(rack, start, habits, unlisted)
+  claim is_on_course(rack, start, habits, others)
   claim every at, device in rack.devices {
     not turns_back(start.devices[at].limit, before.devices[at].limit, device.limit)
-      and (device.limit <= before.devices[at].limit or spare_under(rack, habits, unlisted) >= 0)
+      and (device.limit <= before.devices[at].limit or spare_under(rack, habits, others) >= 0)
   }
 
   claim if result is :hold | :stall(_) | :exhausted {
@@ -85,14 +84,14 @@ fn rebalance(
     0 <= watts_left(rack, start).sum() < watts_left(before, start).sum()
   }
 
-  claim if result is :hold | :stall(_) | :exhausted and keep_to_limits(habits) and not holds_back {
+  claim if result is :hold | :stall(_) | :exhausted and can_be_fair(rack, habits, others) {
     is_fair(rack, habits)
   }
 
   spec draws = counted_under(before, habits)
-  reports = reports_under(rack, habits)
-  prove before.counted(reports) == draws
-  made = rack.arbitrate(reports, unlisted, holds_back)
+  reading = reading_under(rack, habits, others)
+  prove before.counted(reading.reports) == draws
+  made = rack.arbitrate(reading)
   spec step = step_taken(before, made)
 
   // A release goes to the highest throttled device, so it never goes to one that has fallen.
@@ -135,8 +134,7 @@ fn rebalance(
 pub fn never_flaps_when_rebalancing(
   start: Rack,
   habits: [Habit],
-  unlisted: TotalWatts,
-  holds_back: Bool,
+  others: OtherLines,
   rounds: Size,
 ) -> Bool {
   require habits.size == start.devices.size, start.policy.rebalances
@@ -145,11 +143,12 @@ pub fn never_flaps_when_rebalancing(
   var rack = copy start
   for _ in 0..rounds {
     // That holds at the start, where no limit has moved, and each decision keeps it so.
-    invariant is_on_course(rack, start, habits, unlisted)
+    invariant is_on_course(rack, start, habits, others)
 
     before = copy rack
-    _ = rebalance(edit rack, start, habits, unlisted, holds_back)
-    total = counted_under(rack, habits).sum(draw => Int(draw)) + unlisted
+    _ = rebalance(edit rack, start, habits, others)
+    total = counted_under(rack, habits).sum(draw => Int(draw))
+      + others.unlisted.sum(server => Int(server.watts))
     for at, device in rack.devices {
       if turns_back(start.devices[at].limit, before.devices[at].limit, device.limit) {
         return false
@@ -164,39 +163,32 @@ pub fn never_flaps_when_rebalancing(
 
 // Sooner or later a decision moves nothing. If the devices keep to their limits, and power isn't
 // held back, none is then waiting while one below it has power to give up.
-pub fn comes_to_rest(start: Rack, habits: [Habit], unlisted: TotalWatts, holds_back: Bool) -> Rack {
+pub fn comes_to_rest(start: Rack, habits: [Habit], others: OtherLines) -> Rack {
   require habits.size == start.devices.size, start.policy.rebalances
   claim terminates
   claim result.devices.size == habits.size
-  claim if keep_to_limits(habits) and not holds_back { is_fair(result, habits) }
+  claim if can_be_fair(result, habits, others) { is_fair(result, habits) }
 
   var rack = copy start
   loop {
     // That holds at the start, where no limit has moved, and each decision keeps it so.
-    invariant is_on_course(rack, start, habits, unlisted)
+    invariant is_on_course(rack, start, habits, others)
     decreases watts_left(rack, start).sum()
 
-    if rebalance(edit rack, start, habits, unlisted, holds_back) is :hold | :stall(_) | :exhausted {
-      return rack
-    }
+    if rebalance(edit rack, start, habits, others) is :hold | :stall(_) | :exhausted { return rack }
   }
 }
 
 // A decision that moves nothing is followed by another, and so on for ever.
-pub fn stays_at_rest(
-  take rack: Rack,
-  habits: [Habit],
-  unlisted: TotalWatts,
-  holds_back: Bool,
-) -> Bool {
+pub fn stays_at_rest(take rack: Rack, habits: [Habit], others: OtherLines) -> Bool {
   require habits.size == rack.devices.size
   claim result
 
   spec before = rack
-  first = rack.arbitrate(reports_under(rack, habits), unlisted, holds_back)
+  first = rack.arbitrate(reading_under(rack, habits, others))
   if first is not :hold | :stall(_) | :exhausted { return true }
   prove reports_under(rack, habits) == reports_under(before, habits)
   prove rack.counted(reports_under(rack, habits)) == before.counted(reports_under(before, habits))
-  second = rack.arbitrate(reports_under(rack, habits), unlisted, holds_back)
+  second = rack.arbitrate(reading_under(rack, habits, others))
   second is :hold | :stall(_) | :exhausted
 }

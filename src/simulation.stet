@@ -16,7 +16,7 @@ pub type Simulation { rng: random.Rng, jobs: Map<Text, Job>, phase: Size = 0 }
 pub fn Simulation.new(seed: Int) -> Simulation { Simulation { rng: random.new(seed), jobs: Map() } }
 
 // Moves time on by one reading, and returns the draw of each device in the rack's order.
-pub fn Simulation.next_reading(edit self, rack: Rack) -> List<Watts> {
+pub fn Simulation.next_draws(edit self, rack: Rack) -> List<Watts> {
   is_rush = @phase < rush_length
   @phase = (@phase + 1) % (rush_length + lull_length)
 

@@ -3,12 +3,9 @@
 // calls them.
 part rebalancing
 
-import ./app { App, arbitrated }
-import ./rack {
-  Decision, Rack, TotalWatts, Watts, all_reported, can_give_up_below, step_of, waits,
-  total_within_limits,
-}
-import ./watt_lines { Reading, Unlisted }
+import ./app { App }
+import ./rack { Decision, Rack, Watts, can_give_up_below, step_of, total_within_limits, waits }
+import ./reading { Reading, Unlisted, watts_of }
 
 // Which ways the limits have been seen to move.
 type Moves { has_fallen: Bool = false, has_risen: Bool = false }
@@ -36,7 +33,7 @@ fn Moves.note(edit self, before: Rack, after: Rack) {
 pub fn never_flaps_on_steady_reading(
   take rack: Rack,
   draws: [Watts],
-  unlisted: TotalWatts,
+  unlisted: List<Unlisted>,
   rounds: Size,
 ) -> Bool {
   require draws.size == rack.devices.size, not rack.policy.rebalances
@@ -44,11 +41,11 @@ pub fn never_flaps_on_steady_reading(
 
   var moves = Moves {}
   for _ in 0..rounds {
-    invariant if moves.has_fallen { draws.sum() + unlisted > rack.policy.cap }
-    invariant if moves.has_risen { draws.sum() + unlisted <= rack.policy.cap }
+    invariant if moves.has_fallen { draws.sum() + watts_of(unlisted) > rack.policy.cap }
+    invariant if moves.has_risen { draws.sum() + watts_of(unlisted) <= rack.policy.cap }
 
     before = copy rack
-    _ = rack.arbitrate(all_reported(draws), unlisted)
+    _ = rack.arbitrate(Reading { ..Reading.of_draws(draws), unlisted })
     moves.note(before, rack)
   }
 
@@ -69,7 +66,7 @@ fn draws_under(rack: Rack, demands: [Watts]) -> List<Watts> {
 pub fn never_flaps_on_steady_load(
   take rack: Rack,
   demands: [Watts],
-  unlisted: TotalWatts,
+  unlisted: List<Unlisted>,
   rounds: Size,
 ) -> Bool {
   require demands.size == rack.devices.size, not rack.policy.rebalances
@@ -79,18 +76,20 @@ pub fn never_flaps_on_steady_load(
   for _ in 0..rounds {
     invariant every at in 0..demands.size { draws[at] == min(demands[at], rack.devices[at].limit) }
     invariant if moves.has_fallen {
-      rack.policy.cap - draws.sum() - unlisted < rack.policy.margin
+      rack.policy.cap - draws.sum() - watts_of(unlisted) < rack.policy.margin
     }
 
-    invariant if moves.has_risen { draws.sum() + unlisted <= rack.policy.cap }
+    invariant if moves.has_risen { draws.sum() + watts_of(unlisted) <= rack.policy.cap }
 
     before = copy rack
-    decision = rack.arbitrate(all_reported(draws), unlisted)
+    decision = rack.arbitrate(Reading { ..Reading.of_draws(draws), unlisted })
     moves.note(before, rack)
     next = draws_under(rack, demands)
     prove if decision is :throttle(at) | :release(at) { next == draws.with_item_at(at, next[at]) }
     draws = next
-    if moves.has_risen and draws.sum(draw => Int(draw)) > rack.policy.cap - unlisted {
+    if moves.has_risen
+        and draws.sum(draw => Int(draw))
+          > rack.policy.cap - unlisted.sum(server => Int(server.watts)) {
       return false
     }
   }
@@ -112,6 +111,24 @@ fn Habit.report(self, limit: Watts) -> Watts? {
     :fixed(draw) => draw
     :wants(demand) => min(demand, limit)
     :silent => none
+  }
+}
+
+// What each reading has besides the devices' good lines.
+pub data OtherLines {
+  unlisted: List<Unlisted> = [],
+  first_skipped: Int? = none,
+  first_stray: Int? = none,
+}
+
+fn reading_under(rack: Rack, habits: [Habit], others: OtherLines) -> Reading {
+  require habits.size == rack.devices.size
+
+  Reading {
+    reports: reports_under(rack, habits),
+    unlisted: others.unlisted,
+    first_skipped: others.first_skipped,
+    first_stray: others.first_stray,
   }
 }
 
@@ -161,20 +178,15 @@ spec fn step_taken(rack: Rack, decision: Decision) -> Int {
   }
 }
 
-// What else is in each live reading.
-pub data Rest { unlisted: List<Unlisted>, first_skipped: Int?, first_stray: Int? }
-
 // What the servers that aren't in the rack leave of its cap. It may be negative.
-spec fn Rest.leaves(self, rack: Rack) -> Int {
-  rack.policy.cap - @unlisted.sum(server => Int(server.watts))
-}
+spec fn OtherLines.leaves(self, rack: Rack) -> Int { rack.policy.cap - watts_of(@unlisted) }
 
 // Gives the app one reading. The two proofs below are built on what that does.
-fn take_steady_reports(edit app: App, habits: [Habit], rest: Rest) {
+fn take_steady_reports(edit app: App, habits: [Habit], others: OtherLines) {
   require habits.size == app.rack.devices.size
 
   spec start = old app.rack
-  spec cap = rest.leaves(start)
+  spec cap = others.leaves(start)
   spec least = counted_at_minimums(start, habits)
   spec spare = cap - counted_under(start, habits).sum()
   claim app.rack.policy == start.policy and app.rack.devices.size == habits.size
@@ -203,22 +215,10 @@ fn take_steady_reports(edit app: App, habits: [Habit], rest: Rest) {
   }
 
   spec draws = counted_under(start, habits)
-  reports = reports_under(app.rack, habits)
-  app.take_reports(Reading {
-    reports,
-    unlisted: rest.unlisted,
-    first_skipped: rest.first_skipped,
-    first_stray: rest.first_stray,
-  })
+  app.take_reading(reading_under(app.rack, habits, others))
 
   prove start.counted(reports_under(start, habits)) == draws
   spec made = app.decision else :hold
-  prove (app.rack, made) == arbitrated(
-    start,
-    reports_under(start, habits),
-    app.rack.unlisted,
-    rest.first_stray is not none,
-  )
   spec next = counted_under(app.rack, habits)
   prove if made is :throttle(at) | :make_room(at, _) | :release(at) {
     next == draws.with_item_at(at, next[at])
@@ -242,14 +242,14 @@ fn take_steady_reports(edit app: App, habits: [Habit], rest: Rest) {
 pub fn never_flaps_on_steady_reports(
   take app: App,
   habits: [Habit],
-  rest: Rest,
+  others: OtherLines,
   rounds: Size,
 ) -> Bool {
   require habits.size == app.rack.devices.size, not app.rack.policy.rebalances
   claim result
 
   policy = copy app.rack.policy
-  cap = policy.cap - rest.unlisted.sum(server => Int(server.watts))
+  cap = policy.cap - others.unlisted.sum(server => Int(server.watts))
   var moves = Moves {}
   for _ in 0..rounds {
     invariant if moves.has_fallen { cap - counted_under(app.rack, habits).sum() < policy.margin }
@@ -259,7 +259,7 @@ pub fn never_flaps_on_steady_reports(
     before = copy app.rack
     spec spare = cap - counted_under(before, habits).sum()
     spec seen = moves
-    take_steady_reports(edit app, habits, rest)
+    take_steady_reports(edit app, habits, others)
     moves.note(before, app.rack)
     prove if moves.has_fallen { seen.has_fallen or spare < 0 }
     prove if moves.has_risen { seen.has_risen or spare > policy.margin }
@@ -273,18 +273,23 @@ pub fn never_flaps_on_steady_reports(
 
 // A steady rack gets under its cap and stays there, or else draws no more than it would with every
 // device at its minimum. That takes one decision for each step that its devices have left, at most.
-pub fn gets_under_cap(take app: App, habits: [Habit], rest: Rest, rounds: Size) -> ProofOnly<Bool> {
+pub fn gets_under_cap(
+  take app: App,
+  habits: [Habit],
+  others: OtherLines,
+  rounds: Size,
+) -> ProofOnly<Bool> {
   require habits.size == app.rack.devices.size
   claim if rounds >= steps_left(old app.rack).sum() { result }
 
   spec start = app.rack
   spec least = counted_at_minimums(start, habits)
-  spec goal = max(rest.leaves(start), least.sum())
+  spec goal = max(others.leaves(start), least.sum())
   for round in 0..rounds {
     invariant counted_under(app.rack, habits).sum() <= goal
       or steps_left(app.rack).sum() <= steps_left(start).sum() - round
 
-    take_steady_reports(edit app, habits, rest)
+    take_steady_reports(edit app, habits, others)
   }
 
   // So if no steps are left in all, every device is at its minimum.

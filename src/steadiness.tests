@@ -1,4 +1,5 @@
-import ./rack { Decision, Device, Policy }
+import ./rack { Device, Policy, TotalWatts }
+import ./samples { servers_drawing }
 
 type Small = Int where 0 <= it <= 40
 
@@ -20,9 +21,10 @@ fn largest_step(loads: [Load], step: Small) -> Int {
 
 // Decides until there's nothing more to do, and returns the last decision. Each decision before
 // that moves a limit by a watt at least, and always the same way.
-fn settle(edit rack: Rack, demands: [Watts], unlisted: TotalWatts = 0) -> Decision {
+fn settle(edit rack: Rack, demands: [Watts], unlisted_watts: TotalWatts = 0) -> Decision {
+  unlisted = servers_drawing(unlisted_watts)
   for _ in 0..=rack.devices.sum(device => device.maximum - device.minimum) {
-    decision = rack.arbitrate(all_reported(draws_under(rack, demands)), unlisted)
+    decision = rack.arbitrate(Reading { ..Reading.of_draws(draws_under(rack, demands)), unlisted })
     if decision is :hold | :stall(_) | :exhausted { return decision }
   }
 
@@ -41,8 +43,8 @@ test "a steady load ends up under the cap, unless the minimums don't allow it" (
   first: List<Watts> = loads.map(load => load.demand)
   later: List<Watts> = loads.map(load => load.later_demand)
   for demands in [first, later] {
-    expect never_flaps_on_steady_load(rack, demands, unlisted, 10)
-    expect never_flaps_on_steady_reading(rack, demands, unlisted, 10)
+    expect never_flaps_on_steady_load(rack, demands, servers_drawing(unlisted), 10)
+    expect never_flaps_on_steady_reading(rack, demands, servers_drawing(unlisted), 10)
 
     least = List.filled_by(loads.size, at => min(demands[at], loads[at].minimum)).sum() + unlisted
     expect settle(edit rack, demands, unlisted) == if least <= cap { :hold } else { :exhausted }
@@ -70,7 +72,7 @@ test "late readings don't cause flapping, if the margin has a step more for each
   for _ in 0..60 {
     on_the_way.push(draws_under(rack, later))
     before = copy rack
-    _ = rack.arbitrate(all_reported(on_the_way.remove(0)))
+    _ = rack.arbitrate(Reading.of_draws(on_the_way.remove(0)))
     moves.note(before, rack)
   }
 
@@ -94,7 +96,7 @@ test "reordering a steady rack doesn't make it flap, or keep it over its cap" (
     }
 
     before = copy rack
-    _ = rack.arbitrate(all_reported(draws_under(rack, demands)))
+    _ = rack.arbitrate(Reading.of_draws(draws_under(rack, demands)))
     moves.note(before, rack)
   }
 
@@ -135,13 +137,13 @@ test "when rebalancing, each limit moves one way, and none is left waiting above
   )
   policy = Policy.new(cap, step + 1, margin, rebalances: true)
   var rack = rebalancing_rack(starts, policy)
-  expect never_flaps_when_rebalancing(rack, habits, 0, false, 10)
+  expect never_flaps_when_rebalancing(rack, habits, OtherLines {}, 10)
 
   // Late readings are allowed for by a step of margin each, as without rebalancing.
   var seen = rack.devices.map(device => [Int(device.limit)].sorted())
-  var on_the_way = List.filled(lag, reports_under(rack, habits)), holds = 0
+  var on_the_way = List.filled(lag, reading_under(rack, habits, OtherLines {})), holds = 0
   while holds <= lag {
-    on_the_way.push(reports_under(rack, habits))
+    on_the_way.push(reading_under(rack, habits, OtherLines {}))
     decision = rack.arbitrate(on_the_way.remove(0))
     holds = if decision is :hold | :stall(_) | :exhausted { holds + 1 } else { 0 }
     for at, device in rack.devices {

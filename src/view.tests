@@ -1,5 +1,5 @@
 // A Session runs the view with no terminal.
-import ./samples { limits, names, rack_of, rack_with_steps }
+import ./samples { limits, names, rack_of, rack_with_steps, reading_of }
 import ./watt_lines
 
 const up = "\x1b[A"
@@ -45,16 +45,16 @@ test "a Step column has each device's step, if any has its own, even one that's 
 
 test "the screen follows the rack over its cap and back" {
   var app = lab()
-  app.take_reading([400, 390, 380])
+  app.take_reading(reading_of([400, 390, 380]))
   over = screen(edit app)
   expect over.contains("1170 of 1000 W OVER by 170 W, throttling")
   expect over.contains("3 gpu7 380 350 100 400 throttled")
   expect over.contains("throttled gpu7 from 400 to 350 W")
 
-  app.take_reading([300, 300, 350])
+  app.take_reading(reading_of([300, 300, 350]))
   expect screen(edit app).contains("950 of 1000 W 50 W spare, holding")
 
-  app.take_reading([100, 100, 350])
+  app.take_reading(reading_of([100, 100, 350]))
   back = screen(edit app)
   expect back.contains("450 W spare, releasing")
     and back.contains("released gpu7 from 350 to 400 W")
@@ -62,9 +62,9 @@ test "the screen follows the rack over its cap and back" {
 
 test "the latest changes come newest first, and give way to the table on a short screen" {
   var app = lab()
-  for _ in 0..2 { app.take_reading([400, 400, 400]) }
-  app.take_reading([100, 100, 100])
-  app.take_reading([300, 300, 350])
+  for _ in 0..2 { app.take_reading(reading_of([400, 400, 400])) }
+  app.take_reading(reading_of([100, 100, 100]))
+  app.take_reading(reading_of([300, 300, 350]))
   expect screen(edit app, size: (80, 20)).contains(
     "▲ released gpu7 from 300 to 350 W\n▼ throttled gpu7 from 350 to 300 W\n"
       + "▼ throttled gpu7 from 400 to 350 W\n"
@@ -75,7 +75,7 @@ test "the latest changes come newest first, and give way to the table on a short
 
 test "it says so when throttling can't help" {
   var app = App.new(rack_of(["gpu1"], cap: 90))
-  for _ in 0..7 { app.take_reading([400]) }
+  for _ in 0..7 { app.take_reading(reading_of([400])) }
   shown = screen(edit app)
   expect shown.contains("nothing is left to throttle") and shown.contains("at minimum")
   expect app.changes.map(change => Int(change.to)) == [100, 150, 200]
@@ -99,14 +99,14 @@ test "being over the cap is red, holding a device back is yellow, and all else i
     (200, "100 W spare, holding", :yellow),
     (199, "101 W spare, releasing", :green),
   ] {
-    app.take_reading([draw])
+    app.take_reading(reading_of([draw]))
     expect color_of(edit app, status) == color and color_of(edit app, "{draw} of 300 W") == color
   }
 }
 
 test "a rack with nothing left to throttle, a warning and a failed search are red" {
   var app = App.new(rack_of(["gpu1"], cap: 90))
-  app.take_reading([100])
+  app.take_reading(reading_of([100]))
   app.warning = "Not arbitrating"
   app.search("z")
   text =
@@ -116,12 +116,12 @@ test "a rack with nothing left to throttle, a warning and a failed search are re
 
 test "a device is yellow while it's throttled, and red at its minimum" {
   var app = App.new(rack_of(["a", "b"], cap: 90))
-  for _ in 0..5 { app.take_reading([100, 400]) }
+  for _ in 0..5 { app.take_reading(reading_of([100, 400])) }
   expect screen(edit app).contains("2 b 400 150 100 400 throttled ■")
   expect screen(edit app).contains("1 a 100 400 100 400 ■")
   expect color_of(edit app, "throttled") == :yellow
   expect color_of(edit app, "■") == :green and color_of(edit app, "■".repeat(20)) == :yellow
-  app.take_reading([100, 400])
+  app.take_reading(reading_of([100, 400]))
   expect color_of(edit app, "at minimum") == :red
 }
 
@@ -131,7 +131,7 @@ fn bar(maximum: rack.Watts, limit: rack.Watts, draw: rack.Watts) -> Text {
   var alone = rack.Rack.new(rack.Policy.new(1000, 1000, 1000), [device])
   alone.resume([limit])
   var app = App.new(alone)
-  app.take_reading([draw])
+  app.take_reading(reading_of([draw]))
   screen(edit app).lines()[4].cut_last(' ').1 else ""
 }
 
@@ -156,7 +156,7 @@ fn making_room(name: Str) -> App {
   var two = rack_of([name, "storage"], cap: 700, rebalances: true)
   two.resume([300, 400])
   var app = App.new(two)
-  app.take_reading([300, 400])
+  app.take_reading(reading_of([300, 400]))
   app
 }
 
@@ -180,7 +180,7 @@ test "a stall is yellow, and its status is whole even with a long name or after 
   var two = rack_of([name, "storage"], cap: 820, rebalances: true)
   two.resume([300, 400])
   var app = App.new(two)
-  app.take_reading([312, 412])
+  app.take_reading(reading_of([312, 412]))
   summary = screen(edit app, each("", shift_down)).cut_text("─").0.words().list().join("")
   expect summary.ends_with("96Wspare,{name}waits:devicesreportovertheirlimits")
   expect color_of(edit app, "96 W spare") == :yellow
@@ -221,17 +221,17 @@ test "the selected device moves up and down, and stops at each end" {
 
 test "a device that's moved up is spared the next throttle, and is the first to be released" {
   var app = lab()
-  app.take_reading([400, 400, 400])
+  app.take_reading(reading_of([400, 400, 400]))
   _ = screen(edit app, "{down}{down}{shift_up}")
-  app.take_reading([400, 350, 400])
+  app.take_reading(reading_of([400, 350, 400]))
   expect limits(app.rack) == [400, 350, 350]
-  app.take_reading([100, 350, 350])
+  app.take_reading(reading_of([100, 350, 350]))
   expect names(app.rack)[1] == "gpu7" and limits(app.rack) == [400, 400, 350]
 }
 
 test "a screen of any size can be drawn" (columns: u8, rows: u8, draw: rack.Watts) {
   var app = lab()
-  app.take_reading([draw, 400, 0])
+  app.take_reading(reading_of([draw, 400, 0]))
   _ = screen(edit app, size: (Int(columns), Int(rows)))
 }
 
@@ -315,9 +315,9 @@ test "nothing moves after a name that matches no device" {
 test "a search carries on while the load changes" {
   var app = lab()
   expect screen(edit app, "gp").contains("Find: gp 1 of 2")
-  app.take_reading([400, 400, 400])
+  app.take_reading(reading_of([400, 400, 400]))
   _ = screen(edit app, "u7")
-  app.take_reading([400, 400, 350])
+  app.take_reading(reading_of([400, 400, 350]))
   _ = screen(edit app, shift_up)
   expect names(app.rack) == ["storage", "gpu7", "gpu1"] and limits(app.rack) == [400, 300, 400]
 }
@@ -345,7 +345,7 @@ table Keystroke | bytes: Str {
 
 test "no keys change a limit, lose a device or highlight the wrong one" (keys: List<Keystroke>) {
   var app = lab(), session = ui.Session.new((80, 12))
-  app.take_reading([400, 400, 400])
+  app.take_reading(reading_of([400, 400, 400]))
   for key in keys {
     session.send_keys(key.bytes)
     highlighted = ui.highlighted_text(render(edit session, edit app))
@@ -392,7 +392,7 @@ test "two devices never look the same, wherever their names differ" (
 test "a long name wraps to leave room for the Step column" {
   name = "{"n".repeat(each(10, 30, 60))}7"
   var app = App.new(rack_with_steps([(name, 100)], cap: 0))
-  for _ in 0..3 { app.take_reading([400]) }
+  for _ in 0..3 { app.take_reading(reading_of([400])) }
   size = (each(60, 66, 80, 100), 19)
   shown = screen(edit app, size: size)
   expect shown.contains(" 400 100 100 400 100 at minimum ■")
@@ -446,7 +446,7 @@ test "a name that's only an accent can still be typed" {
 }
 
 fn after_reading(take app: App, readings: Str) -> App {
-  app.take_reports(watt_lines.parse_reading(readings, app.rack))
+  app.take_reading(watt_lines.parse_reading(readings, app.rack))
   app
 }
 

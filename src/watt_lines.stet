@@ -1,6 +1,7 @@
 // The format of the readings and limits files. Each line has a device's name, a space and a whole
 // number of watts.
 import ./rack { Rack, Watts }
+import ./reading { Reading, Unlisted }
 
 pub table Fault   | message: LogLine {
   unfinished      | "has no newline at its end, so it may be cut short"
@@ -65,19 +66,6 @@ pub fn saved_ranks(text: Str, rack: Rack) -> List<Int?> {
   rack.devices.map(device => by_name.get(device.name))
 }
 
-// A good line for a server that isn't in the rack.
-pub data Unlisted { name: Text, watts: Watts }
-
-pub data Reading {
-  // The draw of each device in the rack's order, or none for one that's left out.
-  reports: List<Watts?>,
-  unlisted: List<Unlisted>,
-  // The number of the first line that's neither good nor blank.
-  first_skipped: Int?,
-  // The number of the first such line that isn't a rack device's.
-  first_stray: Int?,
-}
-
 pub data NoDraws {}
 
 pub NoDraws is Shown {
@@ -137,6 +125,10 @@ pub fn parse_reading(text: Str, rack: Rack) -> Reading {
 
   claim if succeeds {
     result.first_stray == text.lines().find_where(line => is_stray(line, rack)).map(at => at + 1)
+  }
+
+  claim if succeeds {
+    result.holds_back() == text.lines().any(line => is_stray(line, rack))
   }
 
   lines = finished_lines(text)

@@ -1,4 +1,4 @@
-import ./samples { rack_of }
+import ./samples { rack_of, reading_of }
 
 fn parsed(text: Str) -> List<Watts?> { parse_limits(text, rack_of(["storage", "gpu 7"])) }
 
@@ -22,7 +22,7 @@ expect parsed("storage 1\nstorage 2\n") fails BadLine { number: 2, fault: :repea
 
 test "limits are written in order of priority, and read back" {
   var lab = rack_of(["storage", "gpu 7"], cap: 500)
-  _ = lab.arbitrate([400, 400])
+  _ = lab.arbitrate(reading_of([400, 400]))
   expect format_limits(lab) == "storage 400\ngpu 7 350\n"
   expect parsed(format_limits(lab)) == [400, 350]
 }

@@ -51,7 +51,7 @@ pub fn Feed.poll(edit self, folder: Path, edit app: App, now: Duration) {
   claim is_same_place(app, old app)
 
   // A version of the file that has had its decision never gets another.
-  claim App.take_reports.calls.size <= 1 and io.Folder.rename.calls.size <= 1
+  claim App.take_reading.calls.size <= 1 and io.Folder.rename.calls.size <= 1
   claim before io.Folder.rename(_, _, _, _, _) {
     last io.File.stat returned version and version != old @last_used
   }
@@ -129,7 +129,7 @@ fn Feed.use_new_reading(edit self, folder: Path, edit app: App, now: Duration) {
 
   // The decision counts exactly when it's sent, so the next one starts from what the collector has.
   var next = copy app
-  next.take_reports(watt_lines.parse_reading(text, app.rack))
+  next.take_reading(watt_lines.parse_reading(text, app.rack))
   limits_file.write_without_sync(locked, next.rack)
   app = next
   (@last_used, @used_at) = (version, now)
