@@ -65,7 +65,7 @@ pub spec fn step_of(device: Device, policy: Policy) -> Int {
 }
 
 // Lowering the limit of a device that draws no more than its minimum would save nothing.
-pub fn Device.has_room(self) -> Bool { @limit > @minimum and @draw > @minimum }
+pub fn Device.has_power_to_give_up(self) -> Bool { @limit > @minimum and @draw > @minimum }
 
 pub fn Device.is_throttled(self) -> Bool { @limit < @maximum }
 
@@ -320,7 +320,7 @@ fn Rack.record(edit self, reading: Reading) {
 fn Rack.decide(self, reading: Reading) -> Decision {
   headroom = @headroom()
   if headroom < 0 {
-    lowest = @lowest_with_room() else return :exhausted
+    lowest = @next_to_throttle() else return :exhausted
     return :throttle(lowest)
   }
 
@@ -333,14 +333,17 @@ fn Rack.decide(self, reading: Reading) -> Decision {
   if headroom <= @release_margin(highest) { :hold } else { :release(highest) }
 }
 
-fn Rack.lowest_with_room(self) -> Size? { @devices.find_last_where(device => device.has_room()) }
+// Returns the position of the lowest-priority device that has power to give up.
+fn Rack.next_to_throttle(self) -> Size? {
+  @devices.find_last_where(device => device.has_power_to_give_up())
+}
 
 fn Rack.decide_on_room(self, reading: Reading, headroom: i128) -> Decision {
   // A draw over its limit may come from a late or stuck reading, which mustn't drain the rack.
   excess = @devices.sum(device => max(device.draw - device.limit, 0))
   is_stalled = headroom + excess > @policy.margin
 
-  lowest = @lowest_with_room() else return :hold
+  lowest = @next_to_throttle() else return :hold
   for at in 0..lowest {
     if @devices[at].is_waiting(reading.reports[at]) {
       name = @devices[at].name
@@ -354,7 +357,7 @@ fn Rack.decide_on_room(self, reading: Reading, headroom: i128) -> Decision {
 // Making room can leave more than the margin, by up to the step of the device that gave it up. That
 // mustn't go straight back to the same device, which has none below it with anything to give.
 fn Rack.release_margin(self, at: Size) -> Int {
-  if not @policy.rebalances or (@lowest_with_room() is some(lowest) and lowest > at) {
+  if not @policy.rebalances or (@next_to_throttle() is some(lowest) and lowest > at) {
     return @policy.margin
   }
 

@@ -165,9 +165,9 @@ spec fn steps_left(rack: Rack) -> [Int] {
   rack.devices.map(device => (device.limit - device.minimum).ceil_div(step_of(device, rack.policy)))
 }
 
-proof fn one_step_fewer(room: Int, step: Int) {
-  require room >= 1, step >= 1
-  claim max(room - step, 0).ceil_div(step) == room.ceil_div(step) - 1
+proof fn one_step_fewer(watts: Int, step: Int) {
+  require watts >= 1, step >= 1
+  claim max(watts - step, 0).ceil_div(step) == watts.ceil_div(step) - 1
 }
 
 // The step of the device that a decision moves, or 0 if it moves none.
