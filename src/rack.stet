@@ -96,6 +96,8 @@ pub type Decision =
   // The rack is over its cap, and no device has anything left to give up.
   | exhausted
 
+pub fn Decision.moves_nothing(self) -> Bool { self is :hold | :stall(_) | :exhausted }
+
 pub fn Rack.new(policy: Policy, take devices: List<Device>) -> Rack {
   require devices.all(device => 1 <= device.step(policy) <= policy.margin)
 

@@ -1,9 +1,8 @@
-// Proofs that no device flaps, and that the rack gets under its cap. Each public function here puts
-// a rack through any number of decisions, and returns whether it behaved. The program itself never
-// calls them.
-part rebalancing
+// Proofs that no device flaps, and that the rack gets under its cap. Each public function puts a
+// steady rack through decisions, and its claims say how that turns out. The program never calls
+// them, but `App.take_reading` claims to make the same decisions.
+part rebalancing_proofs
 
-import ./app { App }
 import ./rack { Decision, Rack, Watts, can_give_up_below, step_of, total_within_limits, waits }
 import ./reading { Reading, Unlisted, watts_of }
 
@@ -28,76 +27,7 @@ fn Moves.note(edit self, before: Rack, after: Rack) {
   }
 }
 
-// While the same reading keeps coming, limits only fall or only rise. This and the next two such
-// proofs are for a rack that doesn't rebalance, since one that does moves power between devices.
-pub fn never_flaps_on_steady_reading(
-  take rack: Rack,
-  draws: [Watts],
-  unlisted: List<Unlisted>,
-  rounds: Size,
-) -> Bool {
-  require draws.size == rack.devices.size, not rack.policy.rebalances
-  claim result
-
-  var moves = Moves {}
-  for _ in 0..rounds {
-    invariant if moves.has_fallen { draws.sum() + watts_of(unlisted) > rack.policy.cap }
-    invariant if moves.has_risen { draws.sum() + watts_of(unlisted) <= rack.policy.cap }
-
-    before = copy rack
-    _ = rack.arbitrate(Reading { ..Reading.of_draws(draws), unlisted })
-    moves.note(before, rack)
-  }
-
-  not (moves.has_fallen and moves.has_risen)
-}
-
-// Each device draws what it wants, up to its limit.
-fn draws_under(rack: Rack, demands: [Watts]) -> List<Watts> {
-  require demands.size == rack.devices.size
-  claim result.size == demands.size
-  claim every at in 0..demands.size { result[at] == min(demands[at], rack.devices[at].limit) }
-
-  List.filled_by(demands.size, at => min(demands[at], rack.devices[at].limit))
-}
-
-// A real reading follows the limits, so a release raises the next one. Even so, while the devices
-// keep wanting the same, limits only fall or only rise, and no release goes over the cap.
-pub fn never_flaps_on_steady_load(
-  take rack: Rack,
-  demands: [Watts],
-  unlisted: List<Unlisted>,
-  rounds: Size,
-) -> Bool {
-  require demands.size == rack.devices.size, not rack.policy.rebalances
-  claim result
-
-  var moves = Moves {}, draws = draws_under(rack, demands)
-  for _ in 0..rounds {
-    invariant every at in 0..demands.size { draws[at] == min(demands[at], rack.devices[at].limit) }
-    invariant if moves.has_fallen {
-      rack.policy.cap - draws.sum() - watts_of(unlisted) < rack.policy.margin
-    }
-
-    invariant if moves.has_risen { draws.sum() + watts_of(unlisted) <= rack.policy.cap }
-
-    before = copy rack
-    decision = rack.arbitrate(Reading { ..Reading.of_draws(draws), unlisted })
-    moves.note(before, rack)
-    next = draws_under(rack, demands)
-    prove if decision is :throttle(at) | :release(at) { next == draws.with_item_at(at, next[at]) }
-    draws = next
-    if moves.has_risen
-        and draws.sum(draw => Int(draw))
-          > rack.policy.cap - unlisted.sum(server => Int(server.watts)) {
-      return false
-    }
-  }
-
-  not (moves.has_fallen and moves.has_risen)
-}
-
-// How a device that's in a steady state appears in each live reading.
+// How a device that's in a steady state appears in each reading.
 pub type Habit =
   // It reports the same draw, whatever its limit.
   | fixed(Watts)
@@ -140,7 +70,7 @@ fn reports_under(rack: Rack, habits: [Habit]) -> List<Watts?> {
   List.filled_by(habits.size, at => habits[at].report(rack.devices[at].limit))
 }
 
-// What a live reading would be counted as, under these limits.
+// What a reading would be counted as, under these limits.
 fn counted_under(rack: Rack, habits: [Habit]) -> List<Watts> {
   require habits.size == rack.devices.size
   claim result.size == habits.size
@@ -181,91 +111,85 @@ spec fn step_taken(rack: Rack, decision: Decision) -> Int {
 // What the servers that aren't in the rack leave of its cap. It may be negative.
 spec fn OtherLines.leaves(self, rack: Rack) -> Int { rack.policy.cap - watts_of(@unlisted) }
 
-// Gives the app one reading. The two proofs below are built on what that does.
-fn take_steady_reports(edit app: App, habits: [Habit], others: OtherLines) {
-  require habits.size == app.rack.devices.size
+// Makes one decision. The two proofs below are built on what that does.
+fn decide_steadily(edit rack: Rack, habits: [Habit], others: OtherLines) -> Decision {
+  require habits.size == rack.devices.size
 
-  spec start = old app.rack
+  spec start = old rack
   spec cap = others.leaves(start)
   spec least = counted_at_minimums(start, habits)
   spec spare = cap - counted_under(start, habits).sum()
-  claim app.rack.policy == start.policy and app.rack.devices.size == habits.size
-  claim counted_at_minimums(app.rack, habits) == least
+  claim rack.policy == start.policy and rack.devices.size == habits.size
+  claim counted_at_minimums(rack, habits) == least
 
   // Limits fall only over the cap or to rebalance, and rise only past the margin.
   claim every at in 0..habits.size {
-    (spare < 0 or start.policy.rebalances or app.rack.devices[at].limit >= start.devices[at].limit)
-      and (spare > start.policy.margin or app.rack.devices[at].limit <= start.devices[at].limit)
+    (spare < 0 or start.policy.rebalances or rack.devices[at].limit >= start.devices[at].limit)
+      and (spare > start.policy.margin or rack.devices[at].limit <= start.devices[at].limit)
   }
 
   // The headroom of the next reading is within the moved device's step of this one's.
-  claim app.decision is some(made) and step_taken(start, made) <= start.policy.margin
-  claim app.decision is some(made)
-    and if spare < 0 {
-      spare <= cap - counted_under(app.rack, habits).sum() <= spare + step_taken(start, made)
-    } else {
-      0
-        <= cap - counted_under(app.rack, habits).sum()
-        <= spare + if start.policy.rebalances { step_taken(start, made) } else { 0 }
-    }
+  claim step_taken(start, result) <= start.policy.margin
+  claim if spare < 0 {
+    spare <= cap - counted_under(rack, habits).sum() <= spare + step_taken(start, result)
+  } else {
+    0
+      <= cap - counted_under(rack, habits).sum()
+      <= spare + if start.policy.rebalances { step_taken(start, result) } else { 0 }
+  }
 
   // Over the cap, a step is used up, unless it would do no good.
   claim if spare < 0 and counted_under(start, habits) != least {
-    steps_left(app.rack).sum() == steps_left(start).sum() - 1
+    steps_left(rack).sum() == steps_left(start).sum() - 1
   }
 
   spec draws = counted_under(start, habits)
-  app.take_reading(reading_under(app.rack, habits, others))
+  made = rack.arbitrate(reading_under(rack, habits, others))
 
   prove start.counted(reports_under(start, habits)) == draws
-  spec made = app.decision else :hold
-  spec next = counted_under(app.rack, habits)
+  spec next = counted_under(rack, habits)
   prove if made is :throttle(at) | :make_room(at, _) | :release(at) {
     next == draws.with_item_at(at, next[at])
   }
 
   spec step = step_taken(start, made)
-  prove if made is :hold | :stall(_) | :exhausted { next == draws }
+  prove if made.moves_nothing() { next == draws }
   prove if made is :throttle(at) | :make_room(at, _) { draws[at] - step <= next[at] <= draws[at] }
   prove if made is :release(at) { draws[at] <= next[at] <= draws[at] + step }
 
-  if app.decision is some(:throttle(at)) {
+  if made is :throttle(at) {
     spec device = start.devices[at]
     proof one_step_fewer(device.limit - device.minimum, step_of(device, start.policy))
-    prove steps_left(app.rack) == steps_left(start).with_item_at(at, steps_left(start)[at] - 1)
+    prove steps_left(rack) == steps_left(start).with_item_at(at, steps_left(start)[at] - 1)
   }
+
+  made
 }
 
-// No device flaps on live readings either, with any mix of habits, bad lines and other servers.
-// That includes one file that comes again and again with some devices left out, whose draws then
-// follow their limits while the rest don't.
-pub fn never_flaps_on_steady_reports(
-  take app: App,
-  habits: [Habit],
-  others: OtherLines,
-  rounds: Size,
-) -> Bool {
-  require habits.size == app.rack.devices.size, not app.rack.policy.rebalances
+// The limits only fall or only rise, and no release goes over the cap. A reading that stays the
+// same is the case where every habit is `fixed`, and a load that does is the one where each is
+// `wants`. This is for a rack that doesn't rebalance, since one that does moves power between
+// devices.
+pub fn never_flaps(take rack: Rack, habits: [Habit], others: OtherLines, rounds: Size) -> Bool {
+  require habits.size == rack.devices.size, not rack.policy.rebalances
   claim result
 
-  policy = copy app.rack.policy
+  policy = copy rack.policy
   cap = policy.cap - others.unlisted.sum(server => Int(server.watts))
   var moves = Moves {}
   for _ in 0..rounds {
-    invariant if moves.has_fallen { cap - counted_under(app.rack, habits).sum() < policy.margin }
+    invariant if moves.has_fallen { cap - counted_under(rack, habits).sum() < policy.margin }
 
-    invariant if moves.has_risen { counted_under(app.rack, habits).sum() <= cap }
+    invariant if moves.has_risen { counted_under(rack, habits).sum() <= cap }
 
-    before = copy app.rack
+    before = copy rack
     spec spare = cap - counted_under(before, habits).sum()
     spec seen = moves
-    take_steady_reports(edit app, habits, others)
-    moves.note(before, app.rack)
+    _ = decide_steadily(edit rack, habits, others)
+    moves.note(before, rack)
     prove if moves.has_fallen { seen.has_fallen or spare < 0 }
     prove if moves.has_risen { seen.has_risen or spare > policy.margin }
-    if moves.has_risen and counted_under(app.rack, habits).sum(draw => Int(draw)) > cap {
-      return false
-    }
+    if moves.has_risen and counted_under(rack, habits).sum(draw => Int(draw)) > cap { return false }
   }
 
   not (moves.has_fallen and moves.has_risen)
@@ -274,25 +198,25 @@ pub fn never_flaps_on_steady_reports(
 // A steady rack gets under its cap and stays there, or else draws no more than it would with every
 // device at its minimum. That takes one decision for each step that its devices have left, at most.
 pub fn gets_under_cap(
-  take app: App,
+  take rack: Rack,
   habits: [Habit],
   others: OtherLines,
   rounds: Size,
 ) -> ProofOnly<Bool> {
-  require habits.size == app.rack.devices.size
-  claim if rounds >= steps_left(old app.rack).sum() { result }
+  require habits.size == rack.devices.size
+  claim if rounds >= steps_left(old rack).sum() { result }
 
-  spec start = app.rack
+  spec start = rack
   spec least = counted_at_minimums(start, habits)
   spec goal = max(others.leaves(start), least.sum())
   for round in 0..rounds {
-    invariant counted_under(app.rack, habits).sum() <= goal
-      or steps_left(app.rack).sum() <= steps_left(start).sum() - round
+    invariant counted_under(rack, habits).sum() <= goal
+      or steps_left(rack).sum() <= steps_left(start).sum() - round
 
-    take_steady_reports(edit app, habits, others)
+    _ = decide_steadily(edit rack, habits, others)
   }
 
   // So if no steps are left in all, every device is at its minimum.
-  prove every steps in steps_left(app.rack) { steps >= 0 }
-  proof_only(counted_under(app.rack, habits).sum() <= goal)
+  prove every steps in steps_left(rack) { steps >= 0 }
+  proof_only(counted_under(rack, habits).sum() <= goal)
 }

@@ -19,13 +19,18 @@ fn largest_step(loads: [Load], step: Small) -> Int {
   max(step, loads.filter_map(load => load.step).max() else 0) + 1
 }
 
+// Each device draws what it wants, up to its limit.
+fn draws_under(rack: Rack, demands: [Watts]) -> List<Watts> {
+  List.filled_by(demands.size, at => min(demands[at], rack.devices[at].limit))
+}
+
 // Decides until there's nothing more to do, and returns the last decision. Each decision before
 // that moves a limit by a watt at least, and always the same way.
 fn settle(edit rack: Rack, demands: [Watts], unlisted_watts: TotalWatts = 0) -> Decision {
   unlisted = servers_drawing(unlisted_watts)
   for _ in 0..=rack.devices.sum(device => device.maximum - device.minimum) {
     decision = rack.arbitrate(Reading { ..Reading.of_draws(draws_under(rack, demands)), unlisted })
-    if decision is :hold | :stall(_) | :exhausted { return decision }
+    if decision.moves_nothing() { return decision }
   }
 
   panic("it never settled")
@@ -43,8 +48,9 @@ test "a steady load ends up under the cap, unless the minimums don't allow it" (
   first: List<Watts> = loads.map(load => load.demand)
   later: List<Watts> = loads.map(load => load.later_demand)
   for demands in [first, later] {
-    expect never_flaps_on_steady_load(rack, demands, servers_drawing(unlisted), 10)
-    expect never_flaps_on_steady_reading(rack, demands, servers_drawing(unlisted), 10)
+    others = OtherLines { unlisted: servers_drawing(unlisted) }
+    expect never_flaps(rack, demands.map(demand => Habit.wants(demand)), others, 10)
+    expect never_flaps(rack, demands.map(demand => Habit.fixed(demand)), others, 10)
 
     least = List.filled_by(loads.size, at => min(demands[at], loads[at].minimum)).sum() + unlisted
     expect settle(edit rack, demands, unlisted) == if least <= cap { :hold } else { :exhausted }
@@ -145,7 +151,7 @@ test "when rebalancing, each limit moves one way, and none is left waiting above
   while holds <= lag {
     on_the_way.push(reading_under(rack, habits, OtherLines {}))
     decision = rack.arbitrate(on_the_way.remove(0))
-    holds = if decision is :hold | :stall(_) | :exhausted { holds + 1 } else { 0 }
+    holds = if decision.moves_nothing() { holds + 1 } else { 0 }
     for at, device in rack.devices {
       if seen[at].last() != device.limit { seen[at].push(device.limit) }
       expect seen[at].is_sorted() or seen[at].reversed().is_sorted()

@@ -68,7 +68,7 @@ spec fn is_fair(rack: Rack, habits: [Habit]) -> Bool {
 }
 
 // Makes one decision. The two proofs below are built on what that does.
-fn rebalance(edit rack: Rack, start: Rack, habits: [Habit], others: OtherLines) -> Decision {
+fn decide_on_course(edit rack: Rack, start: Rack, habits: [Habit], others: OtherLines) -> Decision {
   proved require is_on_course(rack, start, habits, others)
 
   spec before = old rack
@@ -78,15 +78,13 @@ fn rebalance(edit rack: Rack, start: Rack, habits: [Habit], others: OtherLines) 
       and (device.limit <= before.devices[at].limit or spare_under(rack, habits, others) >= 0)
   }
 
-  claim if result is :hold | :stall(_) | :exhausted {
+  claim if result.moves_nothing() {
     have_same_limits(rack, before)
   } else {
     0 <= watts_left(rack, start).sum() < watts_left(before, start).sum()
   }
 
-  claim if result is :hold | :stall(_) | :exhausted and can_be_fair(rack, habits, others) {
-    is_fair(rack, habits)
-  }
+  claim if result.moves_nothing() and can_be_fair(rack, habits, others) { is_fair(rack, habits) }
 
   spec draws = counted_under(before, habits)
   reading = reading_under(rack, habits, others)
@@ -116,7 +114,7 @@ fn rebalance(edit rack: Rack, start: Rack, habits: [Habit], others: OtherLines) 
     next == draws.with_item_at(at, next[at])
   }
 
-  prove if made is :hold | :stall(_) | :exhausted { next == draws }
+  prove if made.moves_nothing() { next == draws }
   prove if made is :throttle(at) | :make_room(at, _) { draws[at] - step <= next[at] <= draws[at] }
   prove if made is :release(at) { draws[at] <= next[at] <= draws[at] + step }
   spec left = watts_left(rack, start)
@@ -146,7 +144,7 @@ pub fn never_flaps_when_rebalancing(
     invariant is_on_course(rack, start, habits, others)
 
     before = copy rack
-    _ = rebalance(edit rack, start, habits, others)
+    _ = decide_on_course(edit rack, start, habits, others)
     total = counted_under(rack, habits).sum(draw => Int(draw))
       + others.unlisted.sum(server => Int(server.watts))
     for at, device in rack.devices {
@@ -161,8 +159,9 @@ pub fn never_flaps_when_rebalancing(
   true
 }
 
-// Sooner or later a decision moves nothing. If the devices keep to their limits, and power isn't
-// held back, none is then waiting while one below it has power to give up.
+// Sooner or later a decision moves nothing, and this returns the rack as it is then. If the devices
+// keep to their limits, and power isn't held back, none is waiting while one below it has power to
+// give up.
 pub fn comes_to_rest(start: Rack, habits: [Habit], others: OtherLines) -> Rack {
   require habits.size == start.devices.size, start.policy.rebalances
   claim terminates
@@ -175,7 +174,7 @@ pub fn comes_to_rest(start: Rack, habits: [Habit], others: OtherLines) -> Rack {
     invariant is_on_course(rack, start, habits, others)
     decreases watts_left(rack, start).sum()
 
-    if rebalance(edit rack, start, habits, others) is :hold | :stall(_) | :exhausted { return rack }
+    if decide_on_course(edit rack, start, habits, others).moves_nothing() { return rack }
   }
 }
 
@@ -186,9 +185,9 @@ pub fn stays_at_rest(take rack: Rack, habits: [Habit], others: OtherLines) -> Bo
 
   spec before = rack
   first = rack.arbitrate(reading_under(rack, habits, others))
-  if first is not :hold | :stall(_) | :exhausted { return true }
+  if not first.moves_nothing() { return true }
   prove reports_under(rack, habits) == reports_under(before, habits)
   prove rack.counted(reports_under(rack, habits)) == before.counted(reports_under(before, habits))
   second = rack.arbitrate(reading_under(rack, habits, others))
-  second is :hold | :stall(_) | :exhausted
+  second.moves_nothing()
 }
