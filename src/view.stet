@@ -4,7 +4,7 @@ import extra/fuzzy
 import extra/term_ui as ui
 import extra/tui { Frame, Style }
 import ./app { App, Change, changes_kept }
-import ./rack { Device }
+import ./rack { Device, Policy }
 
 const muted = Style { dim: true }
 const good = Style { color: :green }
@@ -15,32 +15,33 @@ const matched = Style { color: :cyan, bold: true, underline: true }
 // On a screen with fewer rows than this, the table gets the room of the latest changes.
 const rows_for_changes = 20
 
-// What the margins, the other columns and a short bar need. A name may have the rest of the width.
-const columns_beside_name = 50
-const least_columns_for_name = 16
+// The blank cells on each side of the screen.
+const side_margin = 1
 
-// What the Step column takes from that rest, when it's shown.
-const columns_for_step = 5
+// On a screen that's narrower than this, the names keep their width and the rest is cut short.
+const least_screen_width = 66
 
 // Only the end of a longer search is shown, to leave room for what it found.
 const columns_for_search = 32
 
-table Column | title: Str | width: ui.Length | align: ui.Align {
-  priority   | "#"        | :fit             | :right
-  device     | "Device"   | :fit             | :left
-  draw       | " Draw"    | :fit             | :right
-  limit      | "Limit"    | :fit             | :right
-  minimum    | "  Min"    | :fit             | :right
-  maximum    | "  Max"    | :fit             | :right
-  step       | "Step"     | :fit             | :right
-  state      | "State"    | :fixed(10)       | :left
-  meter      | ""         | :fill            | :left
+// `reserved` is how much of the screen's width a name has to leave for that column and its gap.
+table Column | title: Str | width: ui.Length | align: ui.Align | reserved: Int {
+  priority   | "#"        | :fit             | :right          | 2
+  device     | "Device"   | :fit             | :left           | 1
+  draw       | " Draw"    | :fit             | :right          | 6
+  limit      | "Limit"    | :fit             | :right          | 6
+  minimum    | "  Min"    | :fit             | :right          | 6
+  maximum    | "  Max"    | :fit             | :right          | 6
+  step       | "Step"     | :fit             | :right          | 5
+  state      | "State"    | :fixed(10)       | :left           | 11
+  meter      | ""         | :fill            | :left           | 10
 }
 
 // This runs again after every key or timer, so it changes the state only in response to one.
 pub fn show(edit app: App, title: Str) {
-  ui.with_size((columns, rows) => ui.column(padding: (1, 0), () => {
-    summary(app, title)
+  ui.with_size((columns, rows) => ui.column(padding: (side_margin, 0), () => {
+    title_row(title, app.rack.policy)
+    status_row(app)
 
     // Each line has rows of its own, so that a long one can't hide the rest.
     for line in app.warning.lines() + app.order_warning.lines() {
@@ -80,50 +81,58 @@ fn without_last_char(take text: Text) -> Text {
   text
 }
 
-fn summary(app: App, title: Str) {
-  policy = app.rack.policy
-  (status, style) = rack_status(app)
+// If the row is too narrow, both parts are cut short, unless the title comes first. It does when
+// rebalancing, since its end then says whether the rack is reordered.
+fn title_row(title: Str, policy: Policy) {
+  settings = "step {policy.step} W, release margin {policy.margin} W"
+  settings_width: ui.Length = if policy.rebalances { :fill } else { :auto }
   ui.row(gap: 2, () => {
     ui.label(title, style: Style { bold: true })
-    settings = "step {policy.step} W, release margin {policy.margin} W"
-
-    // This title is longer, and its end says whether the rack is reordered, so it gets room first.
-    if policy.rebalances {
-      ui.label(settings, style: muted, align: :right, width: :fill)
-    } else {
-      ui.spacer()
-      ui.label(settings, style: muted)
-    }
+    if settings_width is :auto { ui.spacer() }
+    ui.label(settings, style: muted, align: :right, width: settings_width)
   })
+}
 
+// A status that has a name in it wraps, since the name mustn't be cut short.
+data Status { text: Text, style: Style, wraps: Bool = false }
+
+fn status_row(app: App) {
+  Status { text, style, wraps } = rack_status(app)
+  total = if app.decision is none { "?" } else { "{app.rack.total()}" }
   ui.row(gap: 2, () => {
-    total = if app.decision is none { "?" } else { "{app.rack.total()}" }
-    ui.label("{total} of {policy.cap} W", style: Style { ..style, bold: true })
-
-    // These statuses have a name in them, which mustn't be cut short.
-    if app.decision is some(:make_room(_, _) | :stall(_)) {
-      ui.column(width: :fill, () => ui.text(status, style: style))
+    ui.label("{total} of {app.rack.policy.cap} W", style: Style { ..style, bold: true })
+    if wraps {
+      ui.column(width: :fill, () => ui.text(text, style: style))
     } else {
-      ui.label(status, style: style)
+      ui.label(text, style: style)
     }
   })
 }
 
-fn rack_status(app: App) -> (Text, Style) {
-  decision = app.decision else return ("waiting for a reading", muted)
+fn rack_status(app: App) -> Status {
+  decision = app.decision else return Status { text: "waiting for a reading", style: muted }
   headroom = app.rack.headroom()
   match decision {
-    :exhausted => ("OVER by {-headroom} W, and nothing is left to throttle", alarm)
-    :throttle(_) => ("OVER by {-headroom} W, throttling", alarm)
-    :make_room(_, waiting) => ("{headroom} W spare, making room for {waiting}", caution)
-    :stall(waiting) => {
-      ("{headroom} W spare, {waiting} waits: devices report over their limits", caution)
+    :exhausted => Status {
+      text: "OVER by {-headroom} W, and nothing is left to throttle",
+      style: alarm,
     }
-    :release(_) => ("{headroom} W spare, releasing", good)
+    :throttle(_) => Status { text: "OVER by {-headroom} W, throttling", style: alarm }
+    :make_room(_, waiting) => Status {
+      text: "{headroom} W spare, making room for {waiting}",
+      style: caution,
+      wraps: true,
+    }
+    :stall(waiting) => Status {
+      text: "{headroom} W spare, {waiting} waits: devices report over their limits",
+      style: caution,
+      wraps: true,
+    }
+    :release(_) => Status { text: "{headroom} W spare, releasing", style: good }
     :hold if app.rack.devices.any(device => device.is_throttled()) => {
-      ("{headroom} W spare, holding", caution)
+      Status { text: "{headroom} W spare, holding", style: caution }
     }
-    :hold => ("{headroom} W spare", good)
+    :hold => Status { text: "{headroom} W spare", style: good }
   }
 }
 
@@ -132,8 +141,8 @@ fn device_table(edit app: App, screen_width: Size) {
   shown = Column.all.filter(column => has_steps or column is not :step)
 
   // A longer name wraps. If it were cut short, it might look the same as another.
-  name_width = max(screen_width - columns_beside_name, least_columns_for_name)
-    - if has_steps { columns_for_step } else { 0 }
+  reserved = 2 * side_margin + shown.sum(column => column.reserved)
+  name_width = max(screen_width, least_screen_width) - reserved
   columns = shown.map(column => {
     width = if column is :device { ui.Length.at_most(name_width) } else { column.width }
     ui.TableColumn { title: column.title, width, align: column.align }

@@ -499,6 +499,15 @@ test "a huge name doesn't make a huge warning" {
   expect screen(edit app).contains("…")
 }
 
+test "on a narrow screen, the title and the settings are both cut short, unless it's rebalancing" {
+  var app = lab(), session = ui.Session.new((47, 24))
+  frame = session.render((edit provider) => with ui.View = edit provider {
+    show(edit app, "Rack power (simulated load)")
+  })
+
+  expect frame.text().lines()[0] == " Rack power (simulat…    step 50 W, release m…"
+}
+
 test "on a narrow screen, the settings give way to the title" {
   title = "Rack power (live, rebalancing, reordered)"
   var app = making_room("gpu7"), session = ui.Session.new((each(50, 60, 70), 24))
