@@ -1,7 +1,7 @@
 # Notes
 
 ## Open questions
-None.
+- Should the top line be laid out one way, with or without `--rebalance`? It would be simpler to always keep the title whole and cut the settings short, as `--rebalance` does. That would change screens of under about 64 columns without the option, where both are cut short today, so it hasn't been done.
 
 ## What must always hold
 1. No device is ever throttled below its minimum, or allowed more than its maximum.

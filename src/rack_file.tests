@@ -99,3 +99,8 @@ expect parse(`{"cap": 1, "step": 1, "margin": 1, "devices": []}`) fails :no_devi
 expect parse("") fails :malformed(_)
 
 test "the example is a valid rack" { expect parse(example).devices.size == 14 }
+
+const readme: Str = embed "../README.md"
+const readme_rack: Str = embed "../examples/rack.json"
+
+test "README.md shows the rack that its example runs" { expect readme.contains(readme_rack) }
